@@ -1,0 +1,13 @@
+// Places on a chromosome. As in GFF, bases count from 1, and a span includes both of its ends.
+
+const max_position = 1_000_000_000_000  // Far more than the longest chromosome that's known.
+
+pub type Position = Int where 1 <= it <= max_position
+
+pub data Span { low: Position, high: Position } where low <= high
+
+// A gene on the forward strand is transcribed toward higher positions.
+pub table Strand | sign: Str {
+  forward        | "+"
+  backward       | "-"
+}

@@ -1,0 +1,45 @@
+// All the gene models, and the commands and queries that the engine runs on them. A restart replays
+// the commands, so they depend on nothing but the state.
+import bytes { Bytes }
+import server/state_machine
+import ./gene { Gene, Name, Outline }
+import ./refusal { Refusal }
+
+pub type Genome { genes: Map<Name, Gene> = Map() }
+
+pub Genome is Bytes
+
+pub type Command = create(name: Name, outline: Outline)
+
+pub Command is Bytes
+
+pub type Query = get(name: Name)
+
+// A model as it was when a command or a query ran.
+pub data Model { name: Name, gene: Gene }
+
+pub type Found = model(Model) | no_gene
+
+pub type Request = state_machine.Call<Command, Query>
+pub type Reply = state_machine.Reply<Model, Refusal, Found>
+
+pub shared port Engine = state_machine.Machine<Genome, Command, Query, Model, Refusal, Found>
+
+pub fn Genome.new() -> Genome { Genome {} }
+
+pub fn Genome.execute(edit self, command: Command) -> Model fails Refusal {
+  match command {
+    :create(name, outline) => {
+      if @genes.has(name) { fail Refusal.exists }
+      gene = Gene.new(outline)
+      @genes[name] = gene
+      Model { name, gene }
+    }
+  }
+}
+
+pub fn Genome.look_up(self, query: Query) -> Found {
+  match query {
+    :get(name) => :model(Model { name, gene: @genes.get(name) else return :no_gene })
+  }
+}
