@@ -11,3 +11,15 @@ pub table Strand | sign: Str {
   forward        | "+"
   backward       | "-"
 }
+
+// The span with these two ends, in either order.
+pub fn Span.between(one: Position, other: Position) -> Span {
+  Span { low: min(one, other), high: max(one, other) }
+}
+
+pub fn Span.has(self, position: Position) -> Bool { @low <= position <= @high }
+
+// The number of bases that are in both spans.
+pub fn Span.overlap(self, other: Span) -> Int {
+  max(min(@high, other.high) - max(@low, other.low) + 1, 0)
+}

@@ -10,8 +10,8 @@ fn send(connection: Str, text: Str) -> Text {
   write_bytes(connection, text, 1s).bytes().utf8_lossy()
 }
 
-const create_abc = "CREATE abc chr1 + 1-1000 151 552 101-200 301-400 501-600\n"
-const new_abc = "OK abc 1 chr1 + 1-1000 151 552 101-200 301-400 501-600\n"
+const create_abc = "CREATE abc chr1 + 1-1000 151 560 101-200 301-400 501-600\n"
+const new_abc = "OK abc 1 chr1 + 1-1000 151 560 1:101-200:0 2:301-400:2 3:501-600:0\n"
 
 test "a model is shared, and is still there after a restart" with scenarios {
   with_server(() => {

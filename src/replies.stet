@@ -15,10 +15,10 @@ pub fn text(reply: Reply) -> Text {
 }
 
 fn model_text(model: Model) -> Text {
-  outline = model.gene.outline
-  exons = outline.exons.map(exon => span_text(exon)).join(" ")
-  place = "{outline.chromosome} {outline.strand.sign} {span_text(outline.span)}"
-  "{model.name} {model.gene.revision} {place} {outline.start} {outline.stop} {exons}"
+  layout = model.gene.layout
+  exons = layout.exons.map(exon => "{exon.id}:{span_text(exon.span)}:{exon.phase}").join(" ")
+  place = "{model.gene.chromosome} {layout.strand.sign} {span_text(layout.span)}"
+  "{model.name} {model.gene.revision} {place} {layout.start} {layout.stop} {exons}"
 }
 
 fn span_text(span: Span) -> Text { "{span.low}-{span.high}" }
@@ -26,5 +26,12 @@ fn span_text(span: Span) -> Text { "{span.low}-{span.high}" }
 fn refusal_text(refusal: Refusal) -> Text {
   match refusal {
     :exists => "exists"
+    :too_many_exons => "too-many-exons"
+    :outside(exon) => "outside exon {exon} isn't within the gene"
+    :overlap(first, second) => "overlap exon {second} doesn't begin after exon {first} ends"
+    :start_not_in_exon => "coding the start isn't in an exon"
+    :stop_not_in_exon => "coding the stop isn't in an exon"
+    :stop_before_start => "coding the stop comes before the start"
+    :partial_codon(exon, bases) => "phase exon {exon} ends the coding region {bases}/3 into a codon"
   }
 }
