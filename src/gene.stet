@@ -1,12 +1,12 @@
-// One gene's model.
+// One gene's model, and the rule for accepting an edit to it. Other modules can't write its fields.
 import bytes { Bytes }
 import ./coordinates { Position, Span, Strand }
-import ./layout { Exon, ExonId, Layout }
+import ./layout { Exon, ExonId, Layout, Revision }
+import ./refusal { Refusal }
+import ./steps { Steps }
 
 // The name of a gene or a chromosome.
 pub type Name = Text where 1 <= it.size <= 64 and it.bytes.all(byte => byte is '!'..='~')
-
-pub type Revision = Int where it >= 1
 
 // A new model as a curator describes it.
 pub data Outline {
@@ -29,9 +29,37 @@ pub Gene is Bytes
 // The exons get the ids 1, 2, 3 and so on.
 pub fn Gene.new(outline: Outline) -> Gene {
   Outline { chromosome, strand, span, start, stop, exons: spans } = outline
-  exons = List.filled_by(spans.size, at => Exon { id: ExonId(at + 1), span: spans[at] })
+  exons =
+    List.filled_by(spans.size, at => Exon { id: ExonId(at + 1), span: spans[at], edited_at: 1 })
   var layout = Layout { strand, span, start, stop, exons }
   layout.check_shape()
-  layout.set_phases()
+  layout.set_phases(revision: 1)
   Gene { chromosome, revision: 1, layout }
+}
+
+// Applies an edit from a curator who last saw the revision `base`.
+pub fn Gene.apply(edit self, base: Revision, steps: Steps) {
+  if base > @revision { fail Refusal.future_revision(@revision) }
+
+  revision = @revision + 1
+  var draft = @draft_for(base, steps)
+  for step in steps { step.apply(edit draft) }
+
+  draft.check_shape()
+  draft.set_phases(revision)
+  @layout = draft
+  @revision = revision
+}
+
+// Returns a copy of the layout in which the edit's exons are marked with the next revision. Fails
+// if another edit has marked one of them since `base`.
+fn Gene.draft_for(self, base: Revision, steps: Steps) -> Layout {
+  var draft = @layout
+  for edit exon in draft.exons {
+    if not steps.any(step => step.touches(exon)) { continue }
+    if exon.edited_at > base { fail Refusal.conflict(exon.id, exon.edited_at) }
+    exon.edited_at = @revision + 1
+  }
+
+  draft
 }

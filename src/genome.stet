@@ -3,13 +3,17 @@
 import bytes { Bytes }
 import server/state_machine
 import ./gene { Gene, Name, Outline }
+import ./layout { Revision }
 import ./refusal { Refusal }
+import ./steps { Steps }
 
 pub type Genome { genes: Map<Name, Gene> = Map() }
 
 pub Genome is Bytes
 
-pub type Command = create(name: Name, outline: Outline)
+pub type Command =
+  | create(name: Name, outline: Outline)
+  | revise(name: Name, base: Revision, steps: Steps)
 
 pub Command is Bytes
 
@@ -33,6 +37,11 @@ pub fn Genome.execute(edit self, command: Command) -> Model fails Refusal {
       if @genes.has(name) { fail Refusal.exists }
       gene = Gene.new(outline)
       @genes[name] = gene
+      Model { name, gene }
+    }
+    :revise(name, base, steps) => {
+      edit gene = @genes.get(name) else fail Refusal.no_gene
+      gene.apply(base, steps)
       Model { name, gene }
     }
   }

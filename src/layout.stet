@@ -9,7 +9,14 @@ pub type ExonId = distinct Int where Int(it) >= 1
 
 pub type Phase = Int where 0 <= it <= 2
 
-pub data Exon { id: ExonId, span: Span, phase: Phase = 0 }
+pub type Revision = Int where it >= 1
+
+pub data Exon {
+  id: ExonId,
+  span: Span,
+  phase: Phase = 0,
+  edited_at: Revision,  // the latest revision that touched it
+}
 
 // This may be a draft that breaks any rule. The one in a Gene has passed the checks.
 pub data Layout {
@@ -44,19 +51,24 @@ pub fn Layout.check_shape(self) {
 
 fn Layout.coding_bases(self, exon: Exon) -> Int { exon.span.overlap(Span.between(@start, @stop)) }
 
-// Gives each exon its phase, or fails with the exon at which the frame breaks.
-pub fn Layout.set_phases(edit self) {
-  total = @exons.sum(exon => @coding_bases(exon))
-  if total % 3 != 0 {
-    last = @exons.first_where(exon => exon.span.has(@stop)) else panic("the shape was checked")
-    fail Refusal.partial_codon(last.id, total % 3)
-  }
+// Gives new phases to the exons that `revision` touches. The others have to keep theirs. Fails with
+// the first exon, in the direction of transcription, at which the frame breaks.
+pub fn Layout.set_phases(edit self, revision: Revision) {
+  extra_bases = @exons.sum(exon => @coding_bases(exon)) % 3
+  var bases_before = 0
+  for done in 0..@exons.size {
+    at = if @strand is :forward { done } else { @exons.size - 1 - done }
+    exon = @exons[at]
+    phase = bases_before % 3
+    if exon.edited_at != revision and exon.phase != phase {
+      fail Refusal.frameshift(exon.id, exon.phase, phase)
+    }
 
-  var below = 0
-  for at in 0..@exons.size {
-    own = @coding_bases(@exons[at])
-    before = if @strand is :forward { below } else { total - below - own }
-    @exons[at].phase = before % 3
-    below += own
+    if extra_bases != 0 and exon.span.has(@stop) {
+      fail Refusal.partial_codon(exon.id, extra_bases)
+    }
+
+    @exons[at].phase = phase
+    bases_before += @coding_bases(exon)
   }
 }

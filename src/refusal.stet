@@ -1,12 +1,17 @@
 // Why a request was refused. A refused request changes nothing.
-import ./layout { ExonId, Phase }
+import ./layout { ExonId, Phase, Revision }
 
 pub type Refusal =
   | exists  // A gene already has that name.
+  | no_gene
+  | no_exon(ExonId)
+  | future_revision(current: Revision)
+  | conflict(ExonId, edited_at: Revision)  // The exon was edited after the edit's base.
   | too_many_exons
   | outside(ExonId)          // The exon isn't within the gene.
   | overlap(ExonId, ExonId)  // The second exon doesn't begin after the first one ends.
   | start_not_in_exon
   | stop_not_in_exon
   | stop_before_start
-  | partial_codon(ExonId, extra_bases: Phase)  // The coding region ends in this exon, mid-codon.
+  | frameshift(ExonId, from: Phase, to: Phase)  // The edit doesn't touch this exon.
+  | partial_codon(ExonId, extra_bases: Phase)   // The coding region ends in this exon, mid-codon.

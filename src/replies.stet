@@ -8,7 +8,7 @@ pub const bad_syntax = "ERR syntax\n"
 pub fn text(reply: Reply) -> Text {
   match reply {
     :answered(model) | :looked_up(:model(model)) => "OK {model_text(model)}\n"
-    :looked_up(:no_gene) => "ERR no-gene\n"
+    :looked_up(:no_gene) => "ERR {refusal_text(:no_gene)}\n"
     :refused(refusal) => "ERR {refusal_text(refusal)}\n"
     :failed(cause) => if cause.had_no_effect() { "ERR unavailable\n" } else { "ERR unknown\n" }
   }
@@ -26,12 +26,17 @@ fn span_text(span: Span) -> Text { "{span.low}-{span.high}" }
 fn refusal_text(refusal: Refusal) -> Text {
   match refusal {
     :exists => "exists"
+    :no_gene => "no-gene"
+    :no_exon(exon) => "no-exon exon {exon} isn't in the model"
+    :future_revision(current) => "revision the latest is {current}"
+    :conflict(exon, revision) => "conflict exon {exon} was edited in revision {revision}"
     :too_many_exons => "too-many-exons"
     :outside(exon) => "outside exon {exon} isn't within the gene"
     :overlap(first, second) => "overlap exon {second} doesn't begin after exon {first} ends"
     :start_not_in_exon => "coding the start isn't in an exon"
     :stop_not_in_exon => "coding the stop isn't in an exon"
     :stop_before_start => "coding the stop comes before the start"
+    :frameshift(exon, from, to) => "phase exon {exon} would go from phase {from} to {to}"
     :partial_codon(exon, bases) => "phase exon {exon} ends the coding region {bases}/3 into a codon"
   }
 }

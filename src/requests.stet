@@ -2,12 +2,18 @@
 import ./coordinates { Position, Span, Strand }
 import ./gene { Name, Outline }
 import ./genome { Request }
+import ./layout { ExonId, Revision }
+import ./steps { Step, Steps }
 
 pub fn parse(line: [u8]) -> Request? {
   words = (try line.utf8()).words().list()
   match words {
     ["GET", name] => :look_up(:get(try Name.of(name)))
     ["CREATE", name, ..] => :execute(:create(try Name.of(name), try parse_outline(words[2..])))
+    ["EDIT", name, base, ..] => {
+      revision = try Revision.of(try base.parse_digits(10))
+      :execute(:revise(try Name.of(name), revision, try parse_steps(words[3..])))
+    }
     else => none
   }
 }
@@ -26,6 +32,22 @@ fn parse_outline(words: [Str]) -> Outline? {
     exons,
   }
 }
+
+fn parse_steps(words: [Str]) -> Steps? {
+  var steps = List<Step>()
+  for step in words.join(" ").split(';') { steps.push(try parse_step(step)) }
+
+  Steps.of(steps)
+}
+
+fn parse_step(text: Str) -> Step? {
+  match text.words().list() {
+    ["move", id, span] => :move(try parse_id(id), try parse_span(span))
+    else => none
+  }
+}
+
+fn parse_id(word: Str) -> ExonId? { ExonId.of(try word.parse_digits(10)) }
 
 fn parse_position(word: Str) -> Position? { Position.of(try word.parse_digits(10)) }
 

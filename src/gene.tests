@@ -1,0 +1,95 @@
+import ./genome { Genome }
+import ./helpers { ask }
+
+// On either strand, exons 2 to 4 have 50, 100 and 60 coding bases, and 1 and 5 have none.
+const exons = "11-50 101-200 301-400 501-600 701-800"
+
+fn genome_on(sign: Str) -> Genome {
+  var genome = Genome.new()
+  coding = if sign == "+" { "151 560" } else { "560 151" }
+  _ = ask(edit genome, "CREATE abc chr1 {sign} 1-1000 {coding} {exons}")
+  genome
+}
+
+// Returns the new revision, start, stop and exons, or else the refusal, which must change nothing.
+fn revise(edit genome: Genome, base: Int, steps: Str) -> Text {
+  before = genome
+  reply = ask(edit genome, "EDIT abc {base} {steps}")
+  if reply.starts_with("ERR") {
+    if genome != before { panic("a refused edit changed the genome") }
+    return reply
+  }
+
+  words = reply.words().list()
+  "r{words[2]} {words[6..].join(" ")}"
+}
+
+fn revise_new(sign: Str, steps: Str) -> Text {
+  var genome = genome_on(sign)
+  revise(edit genome, 1, steps)
+}
+
+test "a boundary can move by whole codons, or by any amount outside the coding region" {
+  expect revise_new("+", "move 3 304-406")
+    == "r2 151 560 1:11-50:0 2:101-200:0 3:304-406:2 4:501-600:0 5:701-800:0"
+  expect revise_new("-", "move 2 100-200; move 5 702-1000")
+    == "r2 560 151 1:11-50:0 2:100-200:1 3:301-400:0 4:501-600:0 5:702-1000:0"
+}
+
+test "a frameshift is refused at the first exon downstream that the edit doesn't touch" {
+  expect revise_new("+", "move 2 101-201") == "ERR phase exon 3 would go from phase 2 to 0"
+  expect revise_new("+", "move 3 301-401") == "ERR phase exon 4 would go from phase 0 to 1"
+  expect revise_new("-", "move 3 301-401") == "ERR phase exon 2 would go from phase 1 to 2"
+  expect revise_new("-", "move 4 500-600") == "ERR phase exon 3 would go from phase 0 to 1"
+}
+
+test "with no such exon, it's refused at the stop, and not at a non-coding exon after it" {
+  expect revise_new("+", "move 4 500-600")
+    == "ERR phase exon 4 ends the coding region 1/3 into a codon"
+  expect revise_new("-", "move 2 101-199")
+    == "ERR phase exon 2 ends the coding region 2/3 into a codon"
+}
+
+test "shifts that cancel out have to name the exons between them" {
+  shifts = "move 2 101-201; move 4 502-600"
+  expect revise_new("+", shifts) == "ERR phase exon 3 would go from phase 2 to 0"
+  expect revise_new("+", "{shifts}; move 3 301-400")
+    == "r2 151 560 1:11-50:0 2:101-201:0 3:301-400:0 4:502-600:1 5:701-800:0"
+}
+
+test revise_new {
+  "+", "move 3 200-400"               => "ERR overlap exon 3 doesn't begin after exon 2 ends"
+  "+", "move 1 901-950"               => "ERR overlap exon 2 doesn't begin after exon 1 ends"
+  "+", "move 5 701-1001"              => "ERR outside exon 5 isn't within the gene"
+  "+", "move 2 152-200"               => "ERR coding the start isn't in an exon"
+  "+", "move 1 11-40; move 6 901-950" => "ERR no-exon exon 6 isn't in the model"
+  "+", "move 0 11-40"                 => "ERR syntax"
+  "+", "move 1 11-40;"                => "ERR syntax"
+  "+", ""                             => "ERR syntax"
+}
+
+test "a stale edit is accepted only if no later edit touched its exons" {
+  var genome = genome_on("+")
+  expect revise(edit genome, 1, "move 3 304-400").starts_with("r2 ")
+  expect revise(edit genome, 2, "move 1 12-50").starts_with("r3 ")
+  expect revise(edit genome, 1, "move 5 701-801; move 3 301-403")
+    == "ERR conflict exon 3 was edited in revision 2"
+  expect revise(edit genome, 2, "move 1 11-51") == "ERR conflict exon 1 was edited in revision 3"
+  expect revise(edit genome, 1, "move 5 701-801")
+    == "r4 151 560 1:12-50:0 2:101-200:0 3:304-400:2 4:501-600:0 5:701-801:0"
+  expect revise(edit genome, 2, "move 3 301-400").starts_with("r5 ")
+}
+
+test "two disjoint edits can't add up to an overlap" {
+  var genome = genome_on("+")
+  expect revise(edit genome, 1, "move 4 501-660").starts_with("r2 ")
+  expect revise(edit genome, 1, "move 5 650-800")
+    == "ERR overlap exon 5 doesn't begin after exon 4 ends"
+}
+
+test "an edit needs a gene and a revision that exist" {
+  var genome = genome_on("+")
+  expect revise(edit genome, 2, "move 1 11-40") == "ERR revision the latest is 1"
+  expect revise(edit genome, 0, "move 1 11-40") == "ERR syntax"
+  expect ask(edit genome, "EDIT ABC 1 move 1 11-40") == "ERR no-gene"
+}
