@@ -31,7 +31,7 @@ pub fn Gene.new(outline: Outline) -> Gene {
   Outline { chromosome, strand, span, start, stop, exons: spans } = outline
   exons =
     List.filled_by(spans.size, at => Exon { id: ExonId(at + 1), span: spans[at], edited_at: 1 })
-  var layout = Layout { strand, span, start, stop, exons }
+  var layout = Layout { strand, span, start, stop, exons, ids_used: exons.size }
   layout.check_shape()
   layout.set_phases(revision: 1)
   Gene { chromosome, revision: 1, layout }
@@ -40,6 +40,7 @@ pub fn Gene.new(outline: Outline) -> Gene {
 // Applies an edit from a curator who last saw the revision `base`.
 pub fn Gene.apply(edit self, base: Revision, steps: Steps) {
   if base > @revision { fail Refusal.future_revision(@revision) }
+  @check_ids(steps)
 
   revision = @revision + 1
   var draft = @draft_for(base, steps)
@@ -49,6 +50,16 @@ pub fn Gene.apply(edit self, base: Revision, steps: Steps) {
   draft.set_phases(revision)
   @layout = draft
   @revision = revision
+}
+
+// A step can't name an exon that its own edit creates. The curator would have to guess its id, and
+// someone else's split could make that guess name a different exon.
+fn Gene.check_ids(self, steps: Steps) {
+  for step in steps {
+    for id in step.named_exons() {
+      if Int(id) > @layout.ids_used { fail Refusal.no_exon(id) }
+    }
+  }
 }
 
 // Returns a copy of the layout in which the edit's exons are marked with the next revision. Fails

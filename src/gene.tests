@@ -93,3 +93,46 @@ test "an edit needs a gene and a revision that exist" {
   expect revise(edit genome, 0, "move 1 11-40") == "ERR syntax"
   expect ask(edit genome, "EDIT ABC 1 move 1 11-40") == "ERR no-gene"
 }
+
+test "a split cuts out an intron, and a merge undoes it" {
+  var genome = genome_on("+")
+  expect revise(edit genome, 1, "split 3 311-340")
+    == "r2 151 560 1:11-50:0 2:101-200:0 3:301-310:2 6:341-400:0 4:501-600:0 5:701-800:0"
+  expect revise(edit genome, 2, "merge 3 6")
+    == "r3 151 560 1:11-50:0 2:101-200:0 3:301-400:2 4:501-600:0 5:701-800:0"
+
+  // The id 6 isn't used again.
+  expect revise(edit genome, 3, "split 1 30-49; split 1 12-20")
+    == "r4 151 560 1:11-11:0 8:21-29:0 7:50-50:0 2:101-200:0 3:301-400:2 4:501-600:0 5:701-800:0"
+}
+
+test "splits and merges have to keep the frame" {
+  expect revise_new("+", "split 3 311-341") == "ERR phase exon 4 would go from phase 0 to 2"
+  expect revise_new("+", "merge 2 3") == "ERR phase exon 4 would go from phase 0 to 1"
+  expect revise_new("+", "merge 2 3; move 2 101-399")
+    == "r2 151 560 1:11-50:0 2:101-399:0 4:501-600:0 5:701-800:0"
+}
+
+test "a split or a merge has to make sense" {
+  expect revise_new("+", "split 1 {each("11-20", "40-50", "60-70", "1-99")}")
+    == "ERR split exon 1 doesn't extend past both ends of the intron"
+  expect revise_new("+", "split 2 150-152") == "ERR coding the start isn't in an exon"
+  expect revise_new("+", "merge 1 3") == "ERR merge exon 3 isn't the next one after exon 1"
+  expect revise_new("+", "merge 2 1") == "ERR merge exon 1 isn't the next one after exon 2"
+  expect revise_new("+", "merge 1 1") == "ERR merge exon 1 isn't the next one after exon 1"
+  expect revise_new("+", "move 1 901-950; merge 1 2")
+    == "ERR overlap exon 2 doesn't begin after exon 1 ends"
+  expect revise_new("+", "split 1 20-30; move 6 32-50") == "ERR no-exon exon 6 isn't in the model"
+}
+
+test "a stale edit conflicts with both parts of a split, and with both sides of a merge" {
+  var genome = genome_on("+")
+  expect revise(edit genome, 1, "split 5 741-760").starts_with("r2 ")
+  expect revise(edit genome, 1, "merge 1 2").starts_with("r3 ")
+  expect revise(edit genome, 1, "merge 4 5") == "ERR conflict exon 5 was edited in revision 2"
+  expect revise(edit genome, 1, "move 6 761-801") == "ERR conflict exon 6 was edited in revision 2"
+  expect revise(edit genome, 2, "move 1 12-50") == "ERR conflict exon 1 was edited in revision 3"
+  expect revise(edit genome, 2, "move 2 99-200")
+    == "ERR conflict exon 2 has been merged into another"
+  expect revise(edit genome, 1, "split 3 311-340").starts_with("r4 ")
+}

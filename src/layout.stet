@@ -25,6 +25,7 @@ pub data Layout {
   start: Position,  // the first base of the start codon
   stop: Position,   // the last base of the stop codon
   exons: List<Exon>,
+  ids_used: Size,
 }
 
 // Refuses exons or a coding region that no gene could have.

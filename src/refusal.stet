@@ -7,6 +7,9 @@ pub type Refusal =
   | no_exon(ExonId)
   | future_revision(current: Revision)
   | conflict(ExonId, edited_at: Revision)  // The exon was edited after the edit's base.
+  | merged_away(ExonId)
+  | intron_not_inside(ExonId)  // A split has to leave some of the exon on each side.
+  | not_neighbors(ExonId, ExonId)
   | too_many_exons
   | outside(ExonId)          // The exon isn't within the gene.
   | overlap(ExonId, ExonId)  // The second exon doesn't begin after the first one ends.

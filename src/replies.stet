@@ -30,6 +30,9 @@ fn refusal_text(refusal: Refusal) -> Text {
     :no_exon(exon) => "no-exon exon {exon} isn't in the model"
     :future_revision(current) => "revision the latest is {current}"
     :conflict(exon, revision) => "conflict exon {exon} was edited in revision {revision}"
+    :merged_away(exon) => "conflict exon {exon} has been merged into another"
+    :intron_not_inside(exon) => "split exon {exon} doesn't extend past both ends of the intron"
+    :not_neighbors(first, second) => "merge exon {second} isn't the next one after exon {first}"
     :too_many_exons => "too-many-exons"
     :outside(exon) => "outside exon {exon} isn't within the gene"
     :overlap(first, second) => "overlap exon {second} doesn't begin after exon {first} ends"

@@ -43,6 +43,8 @@ fn parse_steps(words: [Str]) -> Steps? {
 fn parse_step(text: Str) -> Step? {
   match text.words().list() {
     ["move", id, span] => :move(try parse_id(id), try parse_span(span))
+    ["split", id, intron] => :split(try parse_id(id), try parse_span(intron))
+    ["merge", id, next] => :merge(try parse_id(id), try parse_id(next))
     else => none
   }
 }

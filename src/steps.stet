@@ -4,24 +4,65 @@ import ./coordinates { Span }
 import ./layout { Exon, ExonId, Layout }
 import ./refusal { Refusal }
 
-pub type Step = move(ExonId, to: Span)
+pub type Step =
+  | move(ExonId, to: Span)
+  | split(ExonId, intron: Span)  // The lower part keeps the id, and the higher one gets a new one.
+  | merge(ExonId, next: ExonId)  // The intron between them becomes part of the first.
 
 // Every edit touches an exon, so one that's sent twice conflicts with itself.
 pub type Steps = List<Step> where it.size >= 1
 
+pub fn Step.named_exons(self) -> List<ExonId> {
+  match self {
+    :move(id, _) | :split(id, _) => [id]
+    :merge(id, next) => [id, next]
+  }
+}
+
 // Whether `exon` is one of this step's exons.
 pub fn Step.touches(self, exon: Exon) -> Bool {
   match self {
-    :move(id, _) => exon.id == id
+    :move(id, _) | :split(id, _) => exon.id == id
+    :merge(id, next) => exon.id == id or exon.id == next
   }
 }
 
 pub fn Step.apply(self, edit draft: Layout) {
   match self {
     :move(id, span) => draft.exons[find_exon(draft, id)].span = span
+    :split(id, intron) => split(edit draft, id, intron)
+    :merge(id, next) => merge(edit draft, id, next)
   }
 }
 
+fn split(edit draft: Layout, id: ExonId, intron: Span) {
+  at = find_exon(draft, id)
+  whole = draft.exons[at]
+  if intron.low <= whole.span.low or intron.high >= whole.span.high {
+    fail Refusal.intron_not_inside(id)
+  }
+
+  draft.ids_used += 1
+  lower = Span { low: whole.span.low, high: intron.low - 1 }
+  higher = Span { low: intron.high + 1, high: whole.span.high }
+  draft.exons[at].span = lower
+  draft.exons.insert(at + 1, Exon { ..whole, id: ExonId(draft.ids_used), span: higher })
+}
+
+fn merge(edit draft: Layout, id: ExonId, next: ExonId) {
+  at = find_exon(draft, id)
+  if find_exon(draft, next) != at + 1 { fail Refusal.not_neighbors(id, next) }
+
+  // An earlier step may have moved one past the other.
+  first = draft.exons[at].span
+  second = draft.exons[at + 1].span
+  if second.low <= first.high { fail Refusal.overlap(id, next) }
+
+  draft.exons[at].span = Span { low: first.low, high: second.high }
+  _ = draft.exons.remove(at + 1)
+}
+
+// The id has to be one that the gene has used, so only a merge can have taken it away.
 fn find_exon(draft: Layout, id: ExonId) -> Size {
-  draft.exons.find_where(exon => exon.id == id) else fail Refusal.no_exon(id)
+  draft.exons.find_where(exon => exon.id == id) else fail Refusal.merged_away(id)
 }
