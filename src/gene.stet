@@ -67,7 +67,7 @@ fn Gene.check_ids(self, steps: Steps) {
 fn Gene.draft_for(self, base: Revision, steps: Steps) -> Layout {
   var draft = @layout
   for edit exon in draft.exons {
-    if not steps.any(step => step.touches(exon)) { continue }
+    if not steps.any(step => step.touches(exon, @layout)) { continue }
     if exon.edited_at > base { fail Refusal.conflict(exon.id, exon.edited_at) }
     exon.edited_at = @revision + 1
   }

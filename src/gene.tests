@@ -136,3 +136,38 @@ test "a stale edit conflicts with both parts of a split, and with both sides of 
     == "ERR conflict exon 2 has been merged into another"
   expect revise(edit genome, 1, "split 3 311-340").starts_with("r4 ")
 }
+
+test "the start and the stop can move in frame, even to another exon" {
+  expect revise_new("+", "start 302")
+    == "r2 302 560 1:11-50:0 2:101-200:0 3:301-400:0 4:501-600:0 5:701-800:0"
+  expect revise_new("+", "stop 702")
+    == "r2 151 702 1:11-50:0 2:101-200:0 3:301-400:2 4:501-600:0 5:701-800:1"
+  expect revise_new("-", "start 702; stop 154")
+    == "r2 702 154 1:11-50:0 2:101-200:1 3:301-400:0 4:501-600:2 5:701-800:0"
+}
+
+test "the start and the stop have to stay in frame, in order and in exons" {
+  expect revise_new("+", "start 152") == "ERR phase exon 3 would go from phase 2 to 1"
+  expect revise_new("+", "start 152; stop 561") == "ERR phase exon 3 would go from phase 2 to 1"
+  expect revise_new("+", "stop 561") == "ERR phase exon 4 ends the coding region 1/3 into a codon"
+  expect revise_new("+", "start 250") == "ERR coding the start isn't in an exon"
+  expect revise_new("+", "stop 2000") == "ERR coding the stop isn't in an exon"
+  expect revise_new("+", "stop 149") == "ERR coding the stop comes before the start"
+}
+
+test "moving the start touches each exon that it passes, and no other" {
+  var genome = genome_on("+")
+  expect revise(edit genome, 1, "start 504").starts_with("r2 ")
+  expect revise(edit genome, 1, "move 2 99-200") == "ERR conflict exon 2 was edited in revision 2"
+  expect revise(edit genome, 1, "move 3 304-400") == "ERR conflict exon 3 was edited in revision 2"
+  expect revise(edit genome, 1, "stop 563") == "ERR conflict exon 4 was edited in revision 2"
+  expect revise(edit genome, 1, "move 1 12-50; move 5 702-800").starts_with("r3 ")
+}
+
+test "two curators can move the start and the stop at once, but can't both move the start" {
+  var genome = genome_on("+")
+  expect revise(edit genome, 1, "start 154").starts_with("r2 154 560 ")
+  expect revise(edit genome, 1, "stop 563").starts_with("r3 154 563 ")
+  expect revise(edit genome, 1, "start {each(49, 148, 154, 302)}")
+    == "ERR conflict exon 2 was edited in revision 2"
+}

@@ -45,6 +45,8 @@ fn parse_step(text: Str) -> Step? {
     ["move", id, span] => :move(try parse_id(id), try parse_span(span))
     ["split", id, intron] => :split(try parse_id(id), try parse_span(intron))
     ["merge", id, next] => :merge(try parse_id(id), try parse_id(next))
+    ["start", position] => :start(try parse_position(position))
+    ["stop", position] => :stop(try parse_position(position))
     else => none
   }
 }

@@ -1,6 +1,6 @@
 // The steps that an edit is made of. They're taken in order on a draft, which only has to be a
 // valid model after the last one.
-import ./coordinates { Span }
+import ./coordinates { Position, Span }
 import ./layout { Exon, ExonId, Layout }
 import ./refusal { Refusal }
 
@@ -8,6 +8,8 @@ pub type Step =
   | move(ExonId, to: Span)
   | split(ExonId, intron: Span)  // The lower part keeps the id, and the higher one gets a new one.
   | merge(ExonId, next: ExonId)  // The intron between them becomes part of the first.
+  | start(Position)
+  | stop(Position)
 
 // Every edit touches an exon, so one that's sent twice conflicts with itself.
 pub type Steps = List<Step> where it.size >= 1
@@ -16,14 +18,19 @@ pub fn Step.named_exons(self) -> List<ExonId> {
   match self {
     :move(id, _) | :split(id, _) => [id]
     :merge(id, next) => [id, next]
+    :start(_) | :stop(_) => []
   }
 }
 
-// Whether `exon` is one of this step's exons.
-pub fn Step.touches(self, exon: Exon) -> Bool {
+// Whether `exon` is one of this step's exons. `before` is the layout that the edit is applied to.
+// Moving the start or the stop touches every exon from its old place to its new one, since those
+// are the exons whose coding part may change.
+pub fn Step.touches(self, exon: Exon, before: Layout) -> Bool {
   match self {
     :move(id, _) | :split(id, _) => exon.id == id
     :merge(id, next) => exon.id == id or exon.id == next
+    :start(position) => exon.span.overlap(Span.between(before.start, position)) > 0
+    :stop(position) => exon.span.overlap(Span.between(before.stop, position)) > 0
   }
 }
 
@@ -32,6 +39,8 @@ pub fn Step.apply(self, edit draft: Layout) {
     :move(id, span) => draft.exons[find_exon(draft, id)].span = span
     :split(id, intron) => split(edit draft, id, intron)
     :merge(id, next) => merge(edit draft, id, next)
+    :start(position) => draft.start = position
+    :stop(position) => draft.stop = position
   }
 }
 
