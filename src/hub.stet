@@ -1,5 +1,6 @@
 // The event loop that serves every client. In each round it reads what has arrived, has the engine
-// run those requests as one batch, and sends the replies once the batch is on disk.
+// run those requests as one batch, and sends the replies and notices once the batch is on disk. So
+// every client sees the edits in the order in which they were applied.
 import conns { Conns }
 import net
 import streams { LineReader }
@@ -104,7 +105,22 @@ fn Hub.answer_requests(edit self) {
 
   // A shutdown lets the batch finish, so that its senders learn what became of it.
   outcomes = tasks.uncanceled(batch_timeout, () => state_machine.call_all(Engine, batch))
-  for index, reply in outcomes { @send(senders[index], replies.text(reply)) }
+  for index, reply in outcomes {
+    @send(senders[index], replies.text(reply))
+    if reply is :answered(model) { @tell_others(senders[index], replies.notice(model)) }
+  }
+
+  // An edit may have been saved with no notice, so clients have to reconnect and read again.
+  if outcomes.any(reply => reply is :failed(cause) and not cause.had_no_effect()) {
+    Log.line("closing every connection, since an edit may or may not have been saved")
+    for _, edit client in @clients { client.intake = :ended }
+  }
+}
+
+fn Hub.tell_others(edit self, sender: ClientId, notice: Str) {
+  for id in @clients.keys() {
+    if id != sender { @send(id, notice) }
+  }
 }
 
 fn Hub.send(edit self, id: ClientId, line: Str) {

@@ -14,6 +14,10 @@ pub fn text(reply: Reply) -> Text {
   }
 }
 
+pub fn notice(model: Model) -> Text {
+  "CHANGED {model.name} {model.gene.revision} {model.gene.chromosome}\n"
+}
+
 fn model_text(model: Model) -> Text {
   layout = model.gene.layout
   exons = layout.exons.map(exon => "{exon.id}:{span_text(exon.span)}:{exon.phase}").join(" ")
