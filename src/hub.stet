@@ -3,54 +3,29 @@
 // every client sees the edits in the order in which they were applied.
 import conns { Conns }
 import net
-import streams { LineReader }
 import tasks
 import server/state_machine
+import ./client { Client }
 import ./genome { Engine, Request }
 import ./replies
-import ./requests
 
-const max_line_bytes = 64 << 10
 const batch_timeout = 30s
 const drain_timeout = 3s
 
+// With this much unsent, a client's requests wait for it to catch up.
+const unsent_bytes_to_pause = 64 << 10
+
+// Notices can't wait, so with this much it's disconnected. It's more than one round can add.
+const unsent_bytes_to_drop = 2 << 20
+
 const limits = conns.Limits {
-  max_unsent_bytes: 256 << 10,
+  max_unsent_bytes: unsent_bytes_to_pause,
   max_connections: 256,
   idle_timeout: 24h,  // A curator may only listen for hours.
   write_timeout: 60s,
 }
 
 type ClientId = distinct Int
-
-// Whether more of a client's requests can come. Those before a bad line are still answered.
-type Intake = open | ended | bad_line
-
-type Client {
-  input: List<u8> = [],
-  lines: LineReader = LineReader.new_fail_fast(max_line_bytes),
-  has_stopped_sending: Bool = false,
-  intake: Intake = :open,
-}
-
-// Returns none if no whole request has arrived. A last line with no newline is dropped, since it
-// may have been cut short and still parse.
-fn Client.next_request(edit self) -> Request? {
-  has_line = @lines.next_from_buffer(edit @input, ended: false) catch _ {
-    @intake = :bad_line
-    return none
-  }
-
-  if not has_line {
-    if @has_stopped_sending { @intake = :ended }
-    return none
-  }
-
-  // A bad line ends the connection, since a web page can make a browser post commands here.
-  request = requests.parse(@lines.line())
-  if request is none { @intake = :bad_line }
-  request
-}
 
 type Hub {
   sockets: Conns<ClientId> = Conns<ClientId>.new(limits),
@@ -67,7 +42,10 @@ pub fn serve(listener: net.Conn) {
 
 fn Hub.run(edit self, listener: net.Conn) {
   while not tasks.is_canceled() {
-    @sockets.wait_and_accept([listener.id()])
+    for id, client in @clients { @sockets.pause(id, not client.needs_input()) }
+
+    patience = if @clients.any((_, client) => client.is_ready()) { 0s } else { forever }
+    tasks.limit_waits(patience, () => @sockets.wait_and_accept([listener.id()]))
     @handle_events()
     @answer_requests()
     @close_finished()
@@ -80,13 +58,11 @@ fn Hub.handle_events(edit self) {
       :accepted(socket, _) => {
         @accepted_count += 1
         id = ClientId(@accepted_count)
-        if @sockets.add(id, take socket) { @clients[id] = Client {} }
+        if @sockets.add(id, take socket) { @clients[id] = Client.new() }
       }
-      :data(id, bytes) => if edit @clients.get(id) is some(client) { client.input.extend(bytes) }
-      :read_closed(id) => if edit @clients.get(id) is some(client) {
-        client.has_stopped_sending = true
-      }
-      :writable(_) => {}
+      :data(id, bytes) => if edit @clients.get(id) is some(client) { client.add_input(bytes) }
+      :read_closed(id) => if edit @clients.get(id) is some(client) { client.end_input() }
+      :writable(id) => if edit @clients.get(id) is some(client) { client.is_behind = false }
       :closed(id, _) => _ = @clients.swap_remove(id)
     }
   }
@@ -95,7 +71,7 @@ fn Hub.handle_events(edit self) {
 fn Hub.answer_requests(edit self) {
   var senders = List<ClientId>(), batch = List<Request>()
   for id, edit client in @clients {
-    while client.next_request() is some(request) {
+    for request in client.take_requests() {
       senders.push(id)
       batch.push(request)
     }
@@ -124,7 +100,13 @@ fn Hub.tell_others(edit self, sender: ClientId, notice: Str) {
 }
 
 fn Hub.send(edit self, id: ClientId, line: Str) {
+  if @sockets.send(id, line) is not :full { return }
+
+  // Because of that :full, a :writable event will say when the client has caught up.
+  @clients[id].is_behind = true
+  @sockets.set_max_unsent(id, unsent_bytes_to_drop)
   if @sockets.send(id, line) is :full { @sockets.abort(id) }
+  @sockets.set_max_unsent(id, unsent_bytes_to_pause)
 }
 
 fn Hub.close_finished(edit self) {
@@ -135,13 +117,18 @@ fn Hub.close_finished(edit self) {
       :bad_line => @send(id, replies.bad_syntax)
     }
 
-    @sockets.close(id)
-    _ = @clients.swap_remove(id)
+    @close(id)
   }
 }
 
+fn Hub.close(edit self, id: ClientId) {
+  @sockets.pause(id, false)  // Unread input would make the close a reset, which can lose replies.
+  @sockets.close(id)
+  _ = @clients.swap_remove(id)
+}
+
 fn Hub.drain(edit self) {
-  for id, _ in @clients { @sockets.close(id) }
+  for id in @clients.keys() { @close(id) }
 
   while not @sockets.is_empty() and not tasks.is_canceled() {
     @sockets.wait()

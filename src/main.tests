@@ -1,6 +1,7 @@
 // These tests run the real main on a simulated network, disk and clock.
 import server/scenarios {
   checkpoint, close, power_loss, send_sigterm, set_disk_fault, start, wait, write_bytes,
+  write_bytes_until,
 }
 
 fn with_server(scenario: fn()) {
@@ -115,5 +116,45 @@ test "a shutdown answers the edit that's being saved" with scenarios {
     expect send("ann", "EDIT abc 1 move 1 99-200\n") == ""
     send_sigterm()
     expect receive("ann").starts_with("OK abc 2 ")
+  })
+}
+
+// Sends `count` lines, and returns the replies once they've all come.
+fn send_many(connection: Str, count: Size, line: fn(Int) -> Text) -> List<Text> {
+  text = List.filled_by(count, at => "{line(at)}\n").join("")
+  reply = write_bytes_until(
+    connection,
+    text,
+    30s,
+    so_far => so_far.bytes().count(b => b == '\n') >= count,
+  )
+  reply.bytes().utf8_lossy().lines().map(each => copy each)
+}
+
+test "many requests at once are all answered, in order" with scenarios {
+  with_server(() => {
+    _ = send("ann", create_abc)
+    answers = send_many("ann", 100, at => "EDIT abc {at + 1} move 3 501-{600 + at}")
+    expect answers.size == 100
+    for at, answer in answers { expect answer.starts_with("OK abc {at + 2} ") }
+  })
+}
+
+test "a client that isn't reading holds up only its own requests, and loses none" with scenarios {
+  with_server(() => {
+    exons = List.filled_by(1000, at => "{at + 1}-{at + 1}").join(" ")
+
+    // The slow disk lets bo stop reading before its first reply. Its replies come to more than the
+    // server would keep for one client.
+    set_disk_fault(:slow(2s))
+    requests = "CREATE big chr1 + 1-1000 1 3 {exons}\n" + "GET big\n".repeat(200) + create_abc
+    expect send("bo", requests) == ""
+    set_disk_fault(:ok)
+    wait(5s)
+    expect send("ann", "GET abc\n") == "ERR no-gene\n"
+
+    model = send("ann", "GET big\n")
+    reply = write_bytes_until("bo", "", 30s, so_far => so_far.bytes().ends_with(new_abc))
+    expect reply.bytes().utf8_lossy() == model.repeat(201) + new_abc
   })
 }
