@@ -7,7 +7,12 @@ import ./layout { Revision }
 import ./refusal { Refusal }
 import ./steps { Steps }
 
-pub type Genome { genes: Map<Name, Gene> = Map() }
+const max_listed = 500
+
+pub type Genome {
+  genes: Map<Name, Gene> = Map(),
+  names_by_chromosome: Map<Name, List<Name>> = Map(),  // oldest first, so that pages don't shift
+}
 
 pub Genome is Bytes
 
@@ -17,12 +22,12 @@ pub type Command =
 
 pub Command is Bytes
 
-pub type Query = get(name: Name)
+pub type Query = get(name: Name) | list(chromosome: Name, skip: Size)
 
 // A model as it was when a command or a query ran.
 pub data Model { name: Name, gene: Gene }
 
-pub type Found = model(Model) | no_gene
+pub type Found = model(Model) | no_gene | revisions(List<(Name, Revision)>)
 
 pub type Request = state_machine.Call<Command, Query>
 pub type Reply = state_machine.Reply<Model, Refusal, Found>
@@ -37,6 +42,7 @@ pub fn Genome.execute(edit self, command: Command) -> Model fails Refusal {
       if @genes.has(name) { fail Refusal.exists }
       gene = Gene.new(outline)
       @genes[name] = gene
+      @names_by_chromosome.get_or_insert(gene.chromosome, []).push(name)
       Model { name, gene }
     }
     :revise(name, base, steps) => {
@@ -50,5 +56,10 @@ pub fn Genome.execute(edit self, command: Command) -> Model fails Refusal {
 pub fn Genome.look_up(self, query: Query) -> Found {
   match query {
     :get(name) => :model(Model { name, gene: @genes.get(name) else return :no_gene })
+    :list(chromosome, skip) => {
+      names = @names_by_chromosome.get(chromosome) else return :revisions([])
+      page = names[min(skip, names.size)..].first_items(max_listed)
+      :revisions(page.map(name => (name, @genes[name].revision)))
+    }
   }
 }

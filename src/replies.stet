@@ -9,6 +9,9 @@ pub fn text(reply: Reply) -> Text {
   match reply {
     :answered(model) | :looked_up(:model(model)) => "OK {model_text(model)}\n"
     :looked_up(:no_gene) => "ERR {refusal_text(:no_gene)}\n"
+    :looked_up(:revisions(genes)) => {
+      "OK {genes.size}{genes.map(((name, revision)) => " {name} {revision}").join("")}\n"
+    }
     :refused(refusal) => "ERR {refusal_text(refusal)}\n"
     :failed(cause) => if cause.had_no_effect() { "ERR unavailable\n" } else { "ERR unknown\n" }
   }

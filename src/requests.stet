@@ -9,6 +9,10 @@ pub fn parse(line: [u8]) -> Request? {
   words = (try line.utf8()).words().list()
   match words {
     ["GET", name] => :look_up(:get(try Name.of(name)))
+    ["LIST", chromosome] => :look_up(:list(try Name.of(chromosome), 0))
+    ["LIST", chromosome, skip] => {
+      :look_up(:list(try Name.of(chromosome), try Size.of(try skip.parse_digits(10))))
+    }
     ["CREATE", name, ..] => :execute(:create(try Name.of(name), try parse_outline(words[2..])))
     ["EDIT", name, base, ..] => {
       revision = try Revision.of(try base.parse_digits(10))
