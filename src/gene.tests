@@ -1,5 +1,6 @@
 import ./genome { Genome }
 import ./helpers { ask }
+import ./reference { Proposal, Reference, verdict_of }
 
 // On either strand, exons 2 to 4 have 50, 100 and 60 coding bases, and 1 and 5 have none.
 const exons = "11-50 101-200 301-400 501-600 701-800"
@@ -170,4 +171,21 @@ test "two curators can move the start and the stop at once, but can't both move 
   expect revise(edit genome, 1, "stop 563").starts_with("r3 154 563 ")
   expect revise(edit genome, 1, "start {each(49, 148, 154, 302)}")
     == "ERR conflict exon 2 was edited in revision 2"
+}
+
+type Staleness = Int where 0 <= it <= 3
+
+test "a series of edits gets the same verdicts as from the plain version" (
+  is_forward: Bool,
+  series: [Staleness; 40],
+) {
+  var plain = Reference.new(if is_forward { "+" } else { "-" }), genome = Genome.new()
+  expect ask(edit genome, plain.create_line()) == plain.reply()
+
+  for staleness in series {
+    base = max(plain.revision() - staleness, 1)
+    proposal = Proposal.draw(base, plain.versions[base - 1])
+    expect verdict_of(ask(edit genome, proposal.line())) == plain.judge(proposal)
+    expect ask(edit genome, "GET abc") == plain.reply()
+  }
 }

@@ -1,0 +1,198 @@
+// A slow, plain version of the rules for one gene, for tests to compare the server with. It keeps
+// every revision and every edit's exons, counts bases one by one, and shares no code with the
+// server.
+import sim
+
+const gene_size = 90
+
+pub data Piece { id: Int, low: Int, high: Int }
+pub data Version { pieces: List<Piece>, start: Int, stop: Int }
+
+pub type Change =
+  | move(Int, Int, Int)
+  | split(Int, Int, Int)
+  | merge(Int, Int)
+  | start(Int)
+  | stop(Int)
+
+pub data Proposal { base: Int, changes: List<Change> }
+
+pub type Verdict = accepted(reply: Text) | bad_phase(exon: Int) | rejected
+
+pub data Reference {
+  sign: Text,
+  versions: List<Version>,     // Revision n is at n - 1.
+  edit_exons: List<Set<Int>>,  // So are the exons of the edit that made it.
+  last_id: Int,
+}
+
+pub fn Reference.new(sign: Str) -> Reference {
+  pieces = List.filled_by(5, at => Piece { id: at + 1, low: 16 * at + 8, high: 16 * at + 17 })
+  (start, stop) = if sign == "+" { (27, 62) } else { (62, 27) }
+  Reference { sign, versions: [Version { pieces, start, stop }], edit_exons: [Set()], last_id: 5 }
+}
+
+pub fn Reference.create_line(self) -> Text {
+  first = @versions[0]
+  exons = first.pieces.map(piece => "{piece.low}-{piece.high}").join(" ")
+  "CREATE abc chr1 {@sign} 1-{gene_size} {first.start} {first.stop} {exons}"
+}
+
+pub fn Proposal.line(self) -> Text {
+  steps = @changes.map(change => match change {
+    :move(id, low, high) => "move {id} {low}-{high}"
+    :split(id, low, high) => "split {id} {low}-{high}"
+    :merge(id, next) => "merge {id} {next}"
+    :start(position) => "start {position}"
+    :stop(position) => "stop {position}"
+  })
+
+  "EDIT abc {@base} {steps.join("; ")}"
+}
+
+pub fn verdict_of(reply: Str) -> Verdict {
+  match reply.words().list() {
+    ["OK", ..] => :accepted(reply)
+    ["ERR", "phase", "exon", id, ..] => :bad_phase(id.to_int() else panic("no exon in {reply}"))
+    ["ERR", "syntax" | "unavailable" | "unknown" | "no-gene"] => panic("unexpected {reply}")
+    ["ERR", ..] => :rejected
+    else => panic("not a reply: {reply}")
+  }
+}
+
+pub fn Reference.revision(self) -> Int { @versions.size }
+
+// The reply to a GET.
+pub fn Reference.reply(self) -> Text {
+  now = @versions[@revision() - 1]
+  exons = now.pieces.map(piece => "{piece.id}:{piece.low}-{piece.high}:{@phase(now, piece)}")
+  "OK abc {@revision()} chr1 {@sign} 1-{gene_size} {now.start} {now.stop} {exons.join(" ")}"
+}
+
+pub fn Reference.judge(edit self, proposal: Proposal) -> Verdict {
+  if proposal.base > @revision() { return :rejected }
+
+  now = copy @versions[@revision() - 1]
+  var exons = exons_of(proposal, now) else return :rejected
+  if @edit_exons[proposal.base..].any(other => other.has_any(exons)) { return :rejected }
+
+  var next = now, last_id = @last_id
+  for change in proposal.changes {
+    if not apply(edit next, change, edit last_id) { return :rejected }
+  }
+
+  if not @is_well_formed(next) { return :rejected }
+
+  for id in @last_id + 1..=last_id { exons.add(id) }
+
+  for piece in if @sign == "+" { next.pieces.list() } else { next.pieces.reversed() } {
+    is_shifted = not exons.has(piece.id) and @phase(next, piece) != @phase(now, piece)
+    ends_mid_codon = piece.low <= next.stop <= piece.high and coding_bases(next).size % 3 != 0
+    if is_shifted or ends_mid_codon { return :bad_phase(piece.id) }
+  }
+
+  @versions.push(next)
+  @edit_exons.push(exons)
+  @last_id = last_id
+  :accepted(@reply())
+}
+
+// Returns none if the proposal names an exon that the version doesn't have.
+fn exons_of(proposal: Proposal, version: Version) -> Set<Int>? {
+  var ids = Set<Int>()
+  for change in proposal.changes {
+    match change {
+      :move(id, _, _) | :split(id, _, _) => ids.extend([id])
+      :merge(id, next) => ids.extend([id, next])
+      :start(position) => ids.extend(ids_between(version, version.start, position))
+      :stop(position) => ids.extend(ids_between(version, version.stop, position))
+    }
+  }
+
+  if ids.all(id => version.pieces.any(piece => piece.id == id)) { ids } else { none }
+}
+
+fn ids_between(version: Version, from: Int, to: Int) -> List<Int> {
+  passed = version.pieces.filter(piece => bases(piece).any(base => is_between(base, from, to)))
+  passed.map(piece => piece.id)
+}
+
+fn apply(edit version: Version, change: Change, edit last_id: Int) -> Bool {
+  edit pieces = version.pieces
+  match change {
+    :move(id, low, high) => {
+      at = pieces.find_where(piece => piece.id == id) else return false
+      pieces[at] = Piece { id, low, high }
+    }
+    :split(id, low, high) => {
+      at = pieces.find_where(piece => piece.id == id) else return false
+      if not (pieces[at].low < low and high < pieces[at].high) { return false }
+      last_id += 1
+      pieces.insert(at + 1, Piece { id: last_id, low: high + 1, high: pieces[at].high })
+      pieces[at].high = low - 1
+    }
+    :merge(id, next) => {
+      at = pieces.find_where(piece => piece.id == id) else return false
+      if pieces.get(at + 1)?.id != next or pieces[at + 1].low <= pieces[at].high { return false }
+      gone = pieces.remove(at + 1)
+      pieces[at].high = gone.high
+    }
+    :start(position) => version.start = position
+    :stop(position) => version.stop = position
+  }
+
+  true
+}
+
+fn Reference.is_well_formed(self, version: Version) -> Bool {
+  exonic = version.pieces.flat_map(bases)
+  exonic.is_sorted()
+    and Set.of(exonic).size == exonic.size
+    and exonic.all(base => 1 <= base <= gene_size)
+    and exonic.has(version.start)
+    and exonic.has(version.stop)
+    and not @is_upstream(version.stop, version.start)
+}
+
+fn Reference.is_upstream(self, base: Int, other: Int) -> Bool {
+  if @sign == "+" { base < other } else { base > other }
+}
+
+fn Reference.phase(self, version: Version, piece: Piece) -> Int {
+  coding_bases(version).count(base => bases(piece).all(own => @is_upstream(base, own))) % 3
+}
+
+fn coding_bases(version: Version) -> List<Int> {
+  version.pieces.flat_map(bases).filter(base => is_between(base, version.start, version.stop))
+}
+
+fn bases(piece: Piece) -> List<Int> {
+  List.filled_by(piece.high - piece.low + 1, at => piece.low + at)
+}
+
+fn is_between(base: Int, from: Int, to: Int) -> Bool { from <= base <= to or to <= base <= from }
+
+// Makes up an edit that a curator who saw `seen` at revision `base` might send. Many are valid.
+pub fn Proposal.draw(base: Int, seen: Version) -> Proposal {
+  Proposal { base, changes: List.filled_by(sim.one_of([1, 1, 1, 2, 3]), _ => draw_change(seen)) }
+}
+
+fn draw_change(seen: Version) -> Change {
+  at = Sim.below(seen.pieces.size)
+  Piece { id, low, high } = seen.pieces[at]
+  inside = low + Sim.below(high - low + 1)
+  match Sim.below(7) {
+    0 => :split(id, inside, inside + sim.one_of([0, 2, 2]))
+    1 => :merge(id, seen.pieces[(at + 1) % seen.pieces.size].id)
+    2 => :start(sim.one_of([inside, nudge(seen.start)]))
+    3 => :stop(sim.one_of([inside, nudge(seen.stop)]))
+    else => {
+      ends = [nudge(low), nudge(high)].sorted()
+      :move(id, ends[0], ends[1])
+    }
+  }
+}
+
+fn nudge(position: Int) -> Int {
+  max(position + sim.one_of([0, 0, 0, 3, -3, 6, -6, 1, -1]), 1)
+}
