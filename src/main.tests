@@ -1,8 +1,12 @@
 // These tests run the real main on a simulated network, disk and clock.
+import concurrency_check
+import sim
+import tasks
 import server/scenarios {
   checkpoint, close, power_loss, send_sigterm, set_disk_fault, start, wait, write_bytes,
   write_bytes_until,
 }
+import ./reference { Proposal, Reference, verdict_of }
 
 fn with_server(scenario: fn()) {
   scenarios.run(main, settings: ["--listen", "127.0.0.1:8090", "--data", "data"], scenario)
@@ -156,5 +160,125 @@ test "a client that isn't reading holds up only its own requests, and loses none
     model = send("ann", "GET big\n")
     reply = write_bytes_until("bo", "", 30s, so_far => so_far.bytes().ends_with(new_abc))
     expect reply.bytes().utf8_lossy() == model.repeat(201) + new_abc
+  })
+}
+
+// ## Curators at the same time
+
+// Sends one request, and returns what has arrived by the time its reply has, notices included.
+fn exchange(connection: Str, line: Str) -> Text {
+  arrived = write_bytes_until(connection, "{line}\n", 5s, so_far => {
+    text = so_far.bytes().utf8_lossy()
+    text.ends_with("\n") and reply_in(text) is not none
+  })
+
+  arrived.bytes().utf8_lossy()
+}
+
+fn reply_in(text: Str) -> Text? {
+  copy try text.lines().first_where(line => not is_notice(line))
+}
+
+fn is_notice(line: Str) -> Bool { line.starts_with("CHANGED ") }
+
+type Action = get | propose(Proposal)
+
+// Each curator reads the model or edits it, basing each edit on the last model that it was sent.
+// Returns its calls, and the revisions that it learned of by a notice or by making them.
+fn curate(name: Str, first_reply: Str) -> (List<concurrency_check.Call<Action, Text>>, List<Int>) {
+  var calls = List<concurrency_check.Call<Action, Text>>(), heard = List<Int>()
+  var seen = copy first_reply
+  for _ in 0..5 {
+    action: Action = if Sim.below(4) == 0 { :get } else { :propose(Proposal.draw_from(seen)) }
+    call = concurrency_check.call(
+      action,
+      concurrency_check.Timing { gaps: [0s, 0s, 5ms] },
+      step => {
+        exchange(name, if step is :propose(proposal) { proposal.line() } else { "GET abc" })
+      },
+    )
+
+    for line in (call.result else "").lines() {
+      is_model = line.starts_with("OK ")
+      if is_model { seen = line }
+      if is_notice(line) or (is_model and action is :propose(_)) { heard.push(revision_in(line)) }
+    }
+
+    calls.push(call)
+  }
+
+  (calls, heard)
+}
+
+fn revision_in(line: Str) -> Int {
+  line.words().get(2)?.to_int() else panic("no revision in {line}")
+}
+
+test "concurrent curators' replies match some serial order, and each hears of every edit" (
+  is_forward: Bool,
+) with scenarios {
+  with_server(() => {
+    first = Reference.new(if is_forward { "+" } else { "-" })
+    names = ["ann", "bo", "cy"]
+    _ = exchange("ann", first.create_line())
+    for name in names { expect exchange(name, "GET abc").trim() == first.reply() }
+
+    sessions = simulate(only: [], () => tasks.map(names, name => curate(name, first.reply())))
+    calls = concurrency_check.merge(sessions.map(session => session.0))
+    expect calls.all(call => reply_in(call.result else "") is not none)
+
+    violation = concurrency_check.find_violation(first, calls, (plain, call) => {
+      reply = reply_in(call.result else "") else return false
+      match call.request {
+        :get => reply == plain.reply()
+        :propose(proposal) => verdict_of(reply) == plain.judge(proposal)
+      }
+    })
+
+    expect violation is none
+
+    latest = revision_in(exchange("last", "GET abc"))
+    for at, name in names {
+      heard = sessions[at].1 + receive(name).lines().map(revision_in)
+      expect heard == List.filled_by(latest - 1, earlier => earlier + 2)
+    }
+  })
+}
+
+test "of curators who edit one exon at once, exactly one succeeds" with scenarios {
+  with_server(() => {
+    _ = send("first", create_abc)
+    arrived = simulate(only: [], () => {
+      tasks.map_index(3, i => exchange("curator-{i}", "EDIT abc 1 move 1 {90 + i}-200"))
+    })
+
+    answers = arrived.filter_map(reply_in).sorted()
+    expect answers[..2] == List.filled(2, "ERR conflict exon 1 was edited in revision 2")
+    expect send("last", "GET abc\n") == "{answers[2]}\n"
+  })
+}
+
+test "whatever fails, what was confirmed is kept, and a retry isn't applied twice" with scenarios {
+  with_server(() => {
+    _ = send("first", create_abc)
+    edits = ["EDIT abc 1 split 1 111-120", "EDIT abc 1 move 3 501-700"]
+    effects = [" 4:121-200:0 ", " 3:501-700:0"]
+    _ = send("watcher", "GET abc\n")
+    arrived = simulate(() => tasks.map_index(2, i => exchange("curator-{i}", edits[i])))
+    notices = receive("watcher").lines().count(is_notice)
+
+    power_loss()
+    start([])
+    saved = send("reader", "GET abc\n")
+    expect revision_in(saved) >= 1 + notices
+    for i in 0..2 {
+      if (reply_in(arrived[i]) else "").starts_with("OK ") { expect saved.contains(effects[i]) }
+      if reply_in(arrived[i]) == "ERR unavailable" { expect not saved.contains(effects[i]) }
+    }
+
+    for line in edits { _ = exchange("reader", line) }
+
+    expect send("reader", "GET abc\n")
+      == "OK abc 3 chr1 + 1-1000 151 560 1:101-110:0 4:121-200:0 2:301-400:2 3:501-700:0\n"
   })
 }

@@ -53,7 +53,7 @@ pub fn Proposal.line(self) -> Text {
 pub fn verdict_of(reply: Str) -> Verdict {
   match reply.words().list() {
     ["OK", ..] => :accepted(reply)
-    ["ERR", "phase", "exon", id, ..] => :bad_phase(id.to_int() else panic("no exon in {reply}"))
+    ["ERR", "phase", "exon", id, ..] => :bad_phase(number(id))
     ["ERR", "syntax" | "unavailable" | "unknown" | "no-gene"] => panic("unexpected {reply}")
     ["ERR", ..] => :rejected
     else => panic("not a reply: {reply}")
@@ -176,6 +176,23 @@ fn is_between(base: Int, from: Int, to: Int) -> Bool { from <= base <= to or to 
 pub fn Proposal.draw(base: Int, seen: Version) -> Proposal {
   Proposal { base, changes: List.filled_by(sim.one_of([1, 1, 1, 2, 3]), _ => draw_change(seen)) }
 }
+
+// The same, for the model in a reply.
+pub fn Proposal.draw_from(reply: Str) -> Proposal {
+  words = reply.words().list()
+  pieces = words[8..].map(word => {
+    numbers = word.replace("-", ":").split(':').map(number)
+    Piece { id: numbers[0], low: numbers[1], high: numbers[2] }
+  })
+
+  Proposal.draw(number(words[2]), Version {
+    pieces,
+    start: number(words[6]),
+    stop: number(words[7]),
+  })
+}
+
+fn number(word: Str) -> Int { word.to_int() else panic("not a number: {word}") }
 
 fn draw_change(seen: Version) -> Change {
   at = Sim.below(seen.pieces.size)
