@@ -3,6 +3,7 @@ import bytes { Bytes }
 import ./coordinates { Position, Span, Strand }
 import ./layout { Exon, ExonId, Layout, Revision }
 import ./refusal { Refusal }
+import ./rules
 import ./steps { Steps }
 
 // The name of a gene or a chromosome.
@@ -23,11 +24,31 @@ pub type Gene {
   pub readonly revision: Revision,
   pub readonly layout: Layout,
 }
+  claim rules.exons_fit(@layout) and rules.coding_region_fits(@layout)
+  claim rules.is_in_frame(@layout)
+  claim every exon in @layout.exons { exon.edited_at <= @revision }
 
-pub Gene is Bytes
+pub data SavedGene is Bytes { chromosome: Name, revision: Revision, layout: Layout }
+
+// A gene is checked again as it's loaded, in one pass over its exons.
+pub Gene is StandIn {
+  fn stand_in(self) -> SavedGene {
+    SavedGene { chromosome: @chromosome, revision: @revision, layout: @layout }
+  }
+
+  fn from_stand_in(take saved: SavedGene) -> Gene? {
+    var layout = saved.layout
+    if layout.exons.any(exon => exon.edited_at > saved.revision) { return none }
+    layout.check_shape() catch _ { return none }
+    layout.set_phases(saved.revision + 1) catch _ { return none }
+    Gene { chromosome: saved.chromosome, revision: saved.revision, layout }
+  }
+}
 
 // The exons get the ids 1, 2, 3 and so on.
 pub fn Gene.new(outline: Outline) -> Gene {
+  claim if succeeds { result.revision == 1 }
+
   Outline { chromosome, strand, span, start, stop, exons: spans } = outline
   exons =
     List.filled_by(spans.size, at => Exon { id: ExonId(at + 1), span: spans[at], edited_at: 1 })
@@ -39,12 +60,51 @@ pub fn Gene.new(outline: Outline) -> Gene {
 
 // Applies an edit from a curator who last saw the revision `base`.
 pub fn Gene.apply(edit self, base: Revision, steps: Steps) {
+  claim if fails { identical(self, old self) }
+  claim if succeeds { @revision == old @revision + 1 and base < @revision }
+
+  // None of the edit's exons has been touched since `base`, and the others stay as they were.
+  claim if succeeds {
+    every exon in old @layout.exons {
+      if is_touched(exon, steps, old @layout) {
+        exon.edited_at <= base
+      } else {
+        is_kept(exon, old @layout, @layout)
+      }
+    }
+  }
+
+  // Whatever it touches or creates is marked, so that it counts against later stale edits.
+  claim if succeeds {
+    every exon in @layout.exons {
+      exon.edited_at == @revision or is_untouched(exon, steps, old @layout)
+    }
+  }
+
+  // Whatever counts as touching, nobody undoes work that they haven't seen.
+  claim every exon in old @layout.exons {
+    if exon.edited_at > base { is_kept(exon, old @layout, @layout) }
+  }
+
   if base > @revision { fail Refusal.future_revision(@revision) }
   @check_ids(steps)
 
   revision = @revision + 1
   var draft = @draft_for(base, steps)
-  for step in steps { step.apply(edit draft) }
+  for step in steps {
+    invariant every exon in draft.exons {
+      exon.edited_at == revision or is_untouched(exon, steps, @layout)
+    }
+
+    invariant every exon in @layout.exons {
+      is_touched(exon, steps, @layout) or is_kept(exon, @layout, draft)
+    }
+
+    invariant draft.start == @layout.start or steps.has(:start(draft.start))
+    invariant draft.stop == @layout.stop or steps.has(:stop(draft.stop))
+
+    step.apply(edit draft)
+  }
 
   draft.check_shape()
   draft.set_phases(revision)
@@ -65,6 +125,20 @@ fn Gene.check_ids(self, steps: Steps) {
 // Returns a copy of the layout in which the edit's exons are marked with the next revision. Fails
 // if another edit has marked one of them since `base`.
 fn Gene.draft_for(self, base: Revision, steps: Steps) -> Layout {
+  claim if succeeds {
+    result == Layout { ..@layout, exons: result.exons } and result.exons.size == @layout.exons.size
+  }
+
+  claim if succeeds {
+    every at, exon in @layout.exons {
+      if is_touched(exon, steps, @layout) {
+        exon.edited_at <= base and result.exons[at].edited_at == @revision + 1
+      } else {
+        result.exons[at] == exon
+      }
+    }
+  }
+
   var draft = @layout
   for edit exon in draft.exons {
     if not steps.any(step => step.touches(exon, @layout)) { continue }
@@ -73,4 +147,19 @@ fn Gene.draft_for(self, base: Revision, steps: Steps) -> Layout {
   }
 
   draft
+}
+
+spec fn is_touched(exon: Exon, steps: Steps, before: Layout) -> Bool {
+  any step in steps { step.touches(exon, before) }
+}
+
+spec fn is_untouched(exon: Exon, steps: Steps, before: Layout) -> Bool {
+  before.exons.has(exon) and not is_touched(exon, steps, before)
+}
+
+// The exon is still there, with the same id, ends, phase and mark, and as many coding bases.
+spec fn is_kept(exon: Exon, before: Layout, after: Layout) -> Bool {
+  after.exons.has(exon)
+    and rules.bases_between(exon.span, after.start, after.stop)
+      == rules.bases_between(exon.span, before.start, before.stop)
 }

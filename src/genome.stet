@@ -37,6 +37,20 @@ pub shared port Engine = state_machine.Machine<Genome, Command, Query, Model, Re
 pub fn Genome.new() -> Genome { Genome {} }
 
 pub fn Genome.execute(edit self, command: Command) -> Model fails Refusal {
+  claim if fails { identical(self, old self) }
+
+  // The answer is the model as it's saved, one revision on, and no other gene changes.
+  claim if succeeds { @genes.get(result.name) == result.gene }
+  claim if succeeds {
+    result.gene.revision == ((old @genes).get(result.name)?.revision else 0) + 1
+  }
+
+  claim if succeeds {
+    every other: Name {
+      other == result.name or @genes.get(other) == (old @genes).get(other)
+    }
+  }
+
   match command {
     :create(name, outline) => {
       if @genes.has(name) { fail Refusal.exists }

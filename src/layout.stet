@@ -1,6 +1,7 @@
 // A gene's exons and coding region, and the checks that they have to pass before they're saved.
 import ./coordinates { Position, Span, Strand }
 import ./refusal { Refusal }
+import ./rules
 
 pub const max_exons = 1000  // Titin has the most of any human gene, at 363.
 
@@ -30,6 +31,9 @@ pub data Layout {
 
 // Refuses exons or a coding region that no gene could have.
 pub fn Layout.check_shape(self) {
+  claim succeeds
+    == (@exons.size <= max_exons and rules.exons_fit(self) and rules.coding_region_fits(self))
+
   if @exons.size > max_exons { fail Refusal.too_many_exons }
 
   for at, exon in @exons {
@@ -50,26 +54,81 @@ pub fn Layout.check_shape(self) {
   if is_reversed { fail Refusal.stop_before_start }
 }
 
-fn Layout.coding_bases(self, exon: Exon) -> Int { exon.span.overlap(Span.between(@start, @stop)) }
+fn Layout.coding_bases(self, exon: Exon) -> Int {
+  claim result == rules.bases_between(exon.span, @start, @stop)
 
-// Gives new phases to the exons that `revision` touches. The others have to keep theirs. Fails with
-// the first exon, in the direction of transcription, at which the frame breaks.
+  exon.span.overlap(Span.between(@start, @stop))
+}
+
+// The phase that each exon should have.
+fn Layout.phases(self) -> List<Phase> {
+  claim result.size == @exons.size
+  claim every at, phase in result { phase == rules.coding_length_before(self, at) % 3 }
+
+  total = @coding_length()
+  var phases = List<Phase>(), below = 0
+  for at, exon in @exons {
+    invariant below == rules.coding_length(self, @exons[..at]) and phases.size == at
+    invariant every done, phase in phases { phase == rules.coding_length_before(self, done) % 3 }
+
+    own = @coding_bases(exon)
+    above = total - below - own
+    prove above == rules.coding_length(self, @exons[at + 1..])
+    phases.push((if @strand is :forward { below } else { above }) % 3)
+    below += own
+  }
+
+  phases
+}
+
+fn Layout.coding_length(self) -> Int {
+  claim result == rules.coding_length(self, @exons)
+
+  @exons.sum(exon => @coding_bases(exon))
+}
+
+// Gives new phases to the exons that `revision` touches. The others have to keep theirs.
 pub fn Layout.set_phases(edit self, revision: Revision) {
-  extra_bases = @exons.sum(exon => @coding_bases(exon)) % 3
-  var bases_before = 0
+  proved require rules.is_in_exon(self, @stop)
+  claim if succeeds { rules.is_in_frame(self) }
+
+  // Only phases change, and only those of the edit's exons.
+  claim self == Layout { ..old self, exons: @exons } and @exons.size == old @exons.size
+  claim every at, was in old @exons {
+    @exons[at]
+      == if was.edited_at == revision { Exon { ..was, phase: @exons[at].phase } } else { was }
+  }
+
+  phases = @phases()
+  @check_frame(phases, revision)
+  spec before = self
+  for at, edit exon in @exons { exon.phase = phases[at] }
+
+  proof rules.phases_dont_affect_lengths(before, self)
+}
+
+// Fails with the first exon, in the direction of transcription, at which the frame breaks.
+fn Layout.check_frame(self, phases: [Phase], revision: Revision) {
+  proved require phases.size == @exons.size and rules.is_in_exon(self, @stop)
+  claim succeeds
+    == (rules.coding_length(self, @exons) % 3 == 0
+      and every at, exon in @exons { exon.edited_at == revision or exon.phase == phases[at] })
+
+  extra_bases = @coding_length() % 3
   for done in 0..@exons.size {
-    at = if @strand is :forward { done } else { @exons.size - 1 - done }
-    exon = @exons[at]
-    phase = bases_before % 3
-    if exon.edited_at != revision and exon.phase != phase {
-      fail Refusal.frameshift(exon.id, exon.phase, phase)
+    invariant every at, exon in @exons {
+      if (if @strand is :forward { at < done } else { at >= @exons.size - done }) {
+        (exon.edited_at == revision or exon.phase == phases[at])
+          and (extra_bases == 0 or not exon.span.has(@stop))
+      }
     }
 
-    if extra_bases != 0 and exon.span.has(@stop) {
-      fail Refusal.partial_codon(exon.id, extra_bases)
+    next = if @strand is :forward { done } else { @exons.size - 1 - done }
+    Exon { id, span, phase, edited_at } = @exons[next]
+    if edited_at != revision and phase != phases[next] {
+      fail Refusal.frameshift(id, phase, phases[next])
     }
 
-    @exons[at].phase = phase
-    bases_before += @coding_bases(exon)
+    if extra_bases != 0 and span.has(@stop) { fail Refusal.partial_codon(id, extra_bases) }
   }
 }

@@ -22,6 +22,14 @@ pub fn Step.named_exons(self) -> List<ExonId> {
   }
 }
 
+pub spec fn Step.names(self, exon: ExonId) -> Bool {
+  match self {
+    :move(id, _) | :split(id, _) => exon == id
+    :merge(id, next) => exon == id or exon == next
+    :start(_) | :stop(_) => false
+  }
+}
+
 // Whether `exon` is one of this step's exons. `before` is the layout that the edit is applied to.
 // Moving the start or the stop touches every exon from its old place to its new one, since those
 // are the exons whose coding part may change.
@@ -35,6 +43,18 @@ pub fn Step.touches(self, exon: Exon, before: Layout) -> Bool {
 }
 
 pub fn Step.apply(self, edit draft: Layout) {
+  claim draft.strand == old draft.strand
+  claim draft.start == if self is :start(position) { position } else { old draft.start }
+  claim draft.stop == if self is :stop(position) { position } else { old draft.stop }
+
+  // The exons that it doesn't name are left alone, and any new one has the mark of one that it
+  // does.
+  claim every exon in old draft.exons { @names(exon.id) or draft.exons.has(exon) }
+  claim every exon in draft.exons {
+    (old draft.exons).has(exon)
+      or any was in old draft.exons { @names(was.id) and was.edited_at == exon.edited_at }
+  }
+
   match self {
     :move(id, span) => draft.exons[find_exon(draft, id)].span = span
     :split(id, intron) => split(edit draft, id, intron)
