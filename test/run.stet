@@ -1,0 +1,128 @@
+// Runs the built server, for what a simulation can't show: real sockets, the largest requests and
+// many clients.
+import exec
+import net
+import settings
+import streams { LineReader }
+import tasks
+
+const max_line_bytes = 64 << 10
+const far = 999_999_000_000  // Positions up here have the most digits.
+
+type Client { socket: net.Conn, lines: LineReader = LineReader.new(1 << 20) }
+
+fn Client.new(port: net.Port) -> Client { Client { socket: net.connect("127.0.0.1", port) } }
+
+// Returns none once the server has closed the connection.
+fn Client.next_line(edit self) -> Text? {
+  if not tasks.limit_waits(60s, () => @socket.next_line(edit @lines)) { return none }
+  @lines.line().utf8_lossy()
+}
+
+fn Client.reply(edit self) -> Text {
+  loop {
+    line = @next_line() else panic("the server closed the connection")
+    if not line.starts_with("CHANGED ") { return line }
+  }
+}
+
+fn Client.ask(edit self, request: Str) -> Text {
+  @socket.add("{request}\n")
+  @reply()
+}
+
+fn check_start(reply: Str, expected: Str) {
+  if not reply.starts_with(expected) { panic("expected {expected}, got {reply.first_bytes(200)}") }
+}
+
+fn start_server(port: net.Port) -> exec.Child {
+  program = Env.get("PROGRAM") else panic("PROGRAM isn't set")
+  command = exec.any_program(program, ["--listen", "127.0.0.1:{port}", "--data", "data"])
+  :started(server) = exec.start(command, exec.Start { output: :pipe, error: :inherit })
+    else panic("the server didn't start")
+  if Exec.stream(server, :output)?.next() is none { panic("the server didn't start") }
+  server
+}
+
+fn big_exon(id: Int, extra_bases: Int) -> Text {
+  "{far + 100 * id}-{far + 100 * id + 29 + extra_bases}"
+}
+
+// Creates a gene with the most exons, and sends it the longest edit and one a byte longer.
+fn try_largest_requests(port: net.Port) {
+  var client = Client.new(port)
+  exons = List.filled_by(1000, at => big_exon(at + 1, 0)).join(" ")
+  place = "chr1 + 1-1000000000000 {far + 100} {far + 100_029}"
+  check_start(client.ask("CREATE big {place} {exons}"), "OK big 1 ")
+
+  steps = List.filled(8000, "stop 1").join(";")
+  longest = "EDIT big 1 {steps};stop {far + 100_029}".pad_end(max_line_bytes - 1)
+  check_start(client.ask(longest), "OK big 2 ")
+  check_start(client.ask("{longest} "), "ERR syntax")
+}
+
+// Each client edits a different exon, from the same revision.
+fn try_many_curators(port: net.Port) {
+  var clients = List<Client>(), revisions = List<Int>()
+  for _ in 0..250 { clients.push(Client.new(port)) }
+  for at, client in clients {
+    client.socket.add("EDIT big 2 move {at + 1} {big_exon(at + 1, 3)}\n")
+  }
+
+  for edit client in clients {
+    reply = client.reply()
+    revisions.push(reply.words().get(2)?.to_int() else panic("refused: {reply}"))
+  }
+
+  if revisions.sorted() != List.filled_by(250, at => at + 3) { panic("wrong revisions") }
+}
+
+// A client that never reads is disconnected, and what it did get has no gaps.
+fn try_stalled_listener(port: net.Port) {
+  name = "n".repeat(64)
+  edit_count = 80_000  // Their notices overflow both the system's buffers and the server's.
+  var editor = Client.new(port), listener = Client.new(port)
+  check_start(listener.ask("CREATE {name} {name} + 1-9 1 3 1-9"), "OK ")
+  for first in 1..=edit_count by 100 {
+    editor.socket.add(List.filled_by(100, at => "EDIT {name} {first + at} stop 3\n").join(""))
+    for base in first..first + 100 { check_start(editor.reply(), "OK {name} {base + 1} ") }
+  }
+
+  for revision in 2..=edit_count + 1 {
+    notice = listener.next_line() catch e {
+      if e.cause is not :gone { fail e }
+      return
+    }
+
+    check_start(
+      notice else panic("a close would look like a clean end"),
+      "CHANGED {name} {revision} ",
+    )
+  }
+
+  panic("the server kept every notice for a client that wasn't reading")
+}
+
+// The last line has no newline, so it may have been cut short.
+fn try_half_close(port: net.Port) {
+  var client = Client.new(port)
+  client.socket.add("CREATE small chr1 + 1-900 1 3 1-900\nEDIT small 1 stop 6")
+  Net.shutdown(client.socket)
+  check_start(client.reply(), "OK small 1 ")
+  if client.next_line() is some(line) { panic("an unfinished line got the reply {line}") }
+}
+
+fn main() {
+  port = settings.port("PORT") else panic("PORT isn't set")
+  first_run = start_server(port)
+  try_largest_requests(port)
+  try_many_curators(port)
+  try_stalled_listener(port)
+  try_half_close(port)
+
+  _ = exec.stop(first_run, :kill, 10s)
+  second_run = start_server(port)
+  var client = Client.new(port)
+  check_start(client.ask("LIST chr1"), "OK 2 big 252 small 1")
+  if exec.stop(second_run, :term, 10s) is not :exited(0) { panic("the server didn't stop cleanly") }
+}
