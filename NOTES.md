@@ -14,3 +14,18 @@
 5. An accepted edit raises the revision by exactly one, and a rejected one changes nothing.
 6. Once I'm told that my edit was accepted, it survives a crash.
 7. While I'm connected, I hear of everyone else's accepted edits, once each and in order.
+
+## Other rules
+- A name is 1 to 64 visible ASCII characters, and case matters. A gene's name is unique across chromosomes.
+- Positions go up to 10^12. A number that's out of range, or a span whose ends are reversed, is a syntax error.
+- Every gene has a coding region. A gene can't be deleted, and its name, chromosome, strand and span never change.
+- The server has no sequence, so it doesn't check codons or splice sites, and two exons may have no bases between them.
+- A new gene's exons get the ids 1, 2, 3 and so on, from the lowest position up. An id is never used again.
+- A move can't take an exon past its neighbor, and a step can't name an exon that its own edit creates.
+- A step that changes nothing still touches its exons, and its edit still raises the revision.
+- A stale edit is checked against the latest model, so it can be disjoint from the others and still be rejected, as for an overlap.
+- A line may end in LF or CR LF. A last line with no ending is dropped.
+- Notices begin no later than a connection's first reply, and missed ones aren't sent again. After reconnecting, compare revisions with `LIST`.
+- Up to 256 clients can be connected, and any more wait.
+- A client is disconnected if 2 MB is waiting for it, if it takes none of what's waiting for 60 s, or after 24 hours with no traffic.
+- A shutdown answers the requests that are being saved, drops those that haven't begun, and gives clients 3 s to read.

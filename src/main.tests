@@ -45,7 +45,13 @@ test "a request can arrive in pieces, and end with CR LF" with scenarios {
 
 test "a bad line closes the connection, after the earlier ones are answered" with scenarios {
   with_server(() => {
-    bad_line = each("", "POST / HTTP/1.1", "GET / HTTP/1.1", "GET abc" + " ".repeat(70_000))
+    bad_line = each(
+      "",
+      "CREATE abc chr1",
+      "POST / HTTP/1.1",
+      "GET / HTTP/1.1",
+      "GET abc" + " ".repeat(70_000),
+    )
     reply = write_bytes("ann", "GET abc\n{bad_line}\n{create_abc}", 1s)
     expect reply.bytes() == "ERR no-gene\nERR syntax\n"
     expect reply.is_closed()
