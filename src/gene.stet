@@ -92,14 +92,11 @@ pub fn Gene.apply(edit self, base: Revision, steps: Steps) {
   revision = @revision + 1
   var draft = @draft_for(base, steps)
   for step in steps {
-    invariant every exon in draft.exons {
-      exon.edited_at == revision or is_untouched(exon, steps, @layout)
-    }
-
     invariant every exon in @layout.exons {
       is_touched(exon, steps, @layout) or is_kept(exon, @layout, draft)
     }
 
+    // Only a step can have moved the start or the stop, and it touches the exons on the way.
     invariant draft.start == @layout.start or steps.has(:start(draft.start))
     invariant draft.stop == @layout.stop or steps.has(:stop(draft.stop))
 

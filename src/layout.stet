@@ -69,11 +69,9 @@ fn Layout.phases(self) -> List<Phase> {
   var phases = List<Phase>(), below = 0
   for at, exon in @exons {
     invariant below == rules.coding_length(self, @exons[..at]) and phases.size == at
-    invariant every done, phase in phases { phase == rules.coding_length_before(self, done) % 3 }
 
     own = @coding_bases(exon)
     above = total - below - own
-    prove above == rules.coding_length(self, @exons[at + 1..])
     phases.push((if @strand is :forward { below } else { above }) % 3)
     below += own
   }

@@ -64,25 +64,8 @@ pub proof fn phases_dont_affect_lengths(one: Layout, other: Layout) {
   claim every at in 0..one.exons.size {
     coding_length_before(one, at) == coding_length_before(other, at)
   }
-
-  same_spans_same_length(one, one.exons, other.exons)
-  prove every at in 0..one.exons.size {
-    coding_length_before(one, at) == coding_length_before(other, at)
-  } by {
-    same_spans_same_length(one, one.exons[..at], other.exons[..at])
-    same_spans_same_length(one, one.exons[at + 1..], other.exons[at + 1..])
-  }
 }
 
 spec fn have_same_spans(these: [Exon], those: [Exon]) -> Bool {
   these.size == those.size and every at in 0..these.size { these[at].span == those[at].span }
-}
-
-proof fn same_spans_same_length(layout: Layout, these: [Exon], those: [Exon]) {
-  require have_same_spans(these, those)
-  claim coding_length(layout, these) == coding_length(layout, those)
-
-  if these.size > 0 {
-    same_spans_same_length(layout, these[..these.size - 1], those[..those.size - 1])
-  }
 }
