@@ -70,4 +70,4 @@ If you get `unknown` or no reply, it's safe to reconnect and send the same edit.
 - An exon that an edit doesn't touch keeps its id, ends, phase and number of coding bases. So does every exon that was edited after the revision that the edit names.
 - An accepted edit raises its gene's revision by exactly one, and changes no other gene. A rejected one changes nothing.
 
-The rest is only tested: that a fair edit is accepted and does what its steps say, that ids aren't reused, which exon a rejection names, the protocol's text, listings, notices, and recovery from crashes and disk faults. Concurrent curators' replies are tested to match some serial order of their edits on a plain version of the rules.
+The rest is only tested: that a fair edit is accepted and does what its steps say, that ids aren't reused, which exon a rejection names, parsing requests and wording replies, listings, notices, and recovery from crashes and disk faults. Concurrent curators' replies are tested to match some serial order of their edits on a plain version of the rules.

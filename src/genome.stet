@@ -51,6 +51,13 @@ pub fn Genome.execute(edit self, command: Command) -> Model fails Refusal {
     }
   }
 
+  // An edit goes to the gene that it names, and leaves alone what its curator hasn't seen.
+  claim if succeeds and command is :revise(name, base, _) {
+    result.name == name and (old @genes).get(name) is some(was) and every exon in was.layout.exons {
+      exon.edited_at <= base or result.gene.layout.exons.has(exon)
+    }
+  }
+
   match command {
     :create(name, outline) => {
       if @genes.has(name) { fail Refusal.exists }
