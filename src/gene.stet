@@ -47,7 +47,8 @@ pub Gene is StandIn {
 
 // The exons get the ids 1, 2, 3 and so on.
 pub fn Gene.new(outline: Outline) -> Gene {
-  claim if succeeds { result.revision == 1 }
+  claim succeeds == rules.can_be_saved(rules.first_draft(outline), revision: 1)
+  claim if succeeds { rules.is_created_from(result, outline) }
 
   Outline { chromosome, strand, span, start, stop, exons: spans } = outline
   exons =
@@ -62,6 +63,10 @@ pub fn Gene.new(outline: Outline) -> Gene {
 pub fn Gene.apply(edit self, base: Revision, steps: Steps) {
   claim if fails { identical(self, old self) }
   claim if succeeds { @revision == old @revision + 1 and base < @revision }
+
+  // The gene stays where it is, so no edit can make room for an exon by widening it.
+  claim @chromosome == old @chromosome and @layout.strand == old @layout.strand
+  claim @layout.span == old @layout.span
 
   // None of the edit's exons has been touched since `base`, and the others stay as they were.
   claim if succeeds {

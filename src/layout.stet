@@ -31,8 +31,7 @@ pub data Layout {
 
 // Refuses exons or a coding region that no gene could have.
 pub fn Layout.check_shape(self) {
-  claim succeeds
-    == (@exons.size <= max_exons and rules.exons_fit(self) and rules.coding_region_fits(self))
+  claim succeeds == rules.is_well_shaped(self)
 
   if @exons.size > max_exons { fail Refusal.too_many_exons }
 
@@ -88,6 +87,7 @@ fn Layout.coding_length(self) -> Int {
 // Gives new phases to the exons that `revision` touches. The others have to keep theirs.
 pub fn Layout.set_phases(edit self, revision: Revision) {
   proved require rules.is_in_exon(self, @stop)
+  claim succeeds == rules.keeps_frame(old self, revision)
   claim if succeeds { rules.is_in_frame(self) }
 
   // Only phases change, and only those of the edit's exons.

@@ -1,7 +1,12 @@
 // The rules for a saved model, in the terms that claims use. Nothing here calls the code that it
 // judges.
 import ./coordinates { Position, Span }
-import ./layout { Exon, Layout }
+import ./gene { Gene, Outline }
+import ./layout { Exon, ExonId, Layout }
+
+pub spec fn is_well_shaped(layout: Layout) -> Bool {
+  layout.exons.size <= 1000 and exons_fit(layout) and coding_region_fits(layout)
+}
 
 // The exons are sorted, don't overlap and lie within the gene.
 pub spec fn exons_fit(layout: Layout) -> Bool {
@@ -54,6 +59,40 @@ pub spec fn bases_between(span: Span, one: Position, other: Position) -> Int {
 
 spec fn bases_up_to(span: Span, limit: Int) -> Int {
   if limit < span.low { 0 } else { min(limit, span.high) - span.low + 1 }
+}
+
+// ## Drafts
+// A draft is the layout that a request asks for. The exons that the request touches or creates are
+// marked with the revision that it would make, and all of them still have their earlier phases.
+
+pub spec fn can_be_saved(draft: Layout, revision: Int) -> Bool {
+  is_well_shaped(draft) and keeps_frame(draft, revision)
+}
+
+// The coding region is whole codons, and only marked exons would change phase.
+pub spec fn keeps_frame(draft: Layout, revision: Int) -> Bool {
+  coding_length(draft, draft.exons) % 3 == 0 and every at, exon in draft.exons {
+    exon.edited_at == revision or exon.phase == coding_length_before(draft, at) % 3
+  }
+}
+
+pub spec fn differs_only_in_phases(saved: Layout, draft: Layout) -> Bool {
+  saved == Layout { ..draft, exons: saved.exons }
+    and saved.exons.size == draft.exons.size
+    and every at, exon in saved.exons { exon == Exon { ..draft.exons[at], phase: exon.phase } }
+}
+
+pub spec fn first_draft(outline: Outline) -> Layout {
+  Outline { strand, span, start, stop, exons: spans, .. } = outline
+  exons =
+    range_list(0, spans.size).map(at => Exon { id: ExonId(at + 1), span: spans[at], edited_at: 1 })
+  Layout { strand, span, start, stop, exons, ids_used: spans.size }
+}
+
+pub spec fn is_created_from(gene: Gene, outline: Outline) -> Bool {
+  gene.revision == 1
+    and gene.chromosome == outline.chromosome
+    and differs_only_in_phases(gene.layout, first_draft(outline))
 }
 
 // ## Lemmas

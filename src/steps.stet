@@ -43,7 +43,7 @@ pub fn Step.touches(self, exon: Exon, before: Layout) -> Bool {
 }
 
 pub fn Step.apply(self, edit draft: Layout) {
-  claim draft.strand == old draft.strand
+  claim draft.strand == old draft.strand and draft.span == old draft.span
   claim draft.start == if self is :start(position) { position } else { old draft.start }
   claim draft.stop == if self is :stop(position) { position } else { old draft.stop }
 
