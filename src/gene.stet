@@ -24,13 +24,13 @@ pub type Gene {
   pub readonly revision: Revision,
   pub readonly layout: Layout,
 }
-  claim rules.exons_fit(@layout) and rules.coding_region_fits(@layout)
-  claim rules.is_in_frame(@layout)
+  claim rules.is_well_shaped(@layout) and rules.is_in_frame(@layout)
+  claim rules.has_distinct_ids(@layout)
   claim every exon in @layout.exons { exon.edited_at <= @revision }
 
 pub data SavedGene is Bytes { chromosome: Name, revision: Revision, layout: Layout }
 
-// A gene is checked again as it's loaded, in one pass over its exons.
+// A gene is checked again as it's loaded, in time that's linear in its exons.
 pub Gene is StandIn {
   fn stand_in(self) -> SavedGene {
     SavedGene { chromosome: @chromosome, revision: @revision, layout: @layout }
@@ -39,11 +39,15 @@ pub Gene is StandIn {
   fn from_stand_in(take saved: SavedGene) -> Gene? {
     var layout = saved.layout
     if layout.exons.any(exon => exon.edited_at > saved.revision) { return none }
+    if not layout.has_distinct_ids() { return none }
     layout.check_shape() catch _ { return none }
     layout.set_phases(saved.revision + 1) catch _ { return none }
     Gene { chromosome: saved.chromosome, revision: saved.revision, layout }
   }
 }
+
+// Loading refuses no gene that was saved, and keeps the marks and ids that conflicts are found by.
+pub proof fn loads_as_it_was_saved(gene: Gene) { claim Gene.from_stand_in(gene.stand_in()) == gene }
 
 // The exons get the ids 1, 2, 3 and so on.
 pub fn Gene.new(outline: Outline) -> Gene {
@@ -67,6 +71,8 @@ pub fn Gene.apply(edit self, base: Revision, steps: Steps) {
   // The gene stays where it is, so no edit can make room for an exon by widening it.
   claim @chromosome == old @chromosome and @layout.strand == old @layout.strand
   claim @layout.span == old @layout.span
+
+  claim rules.reuses_no_id(old @layout, @layout)
 
   // None of the edit's exons has been touched since `base`, and the others stay as they were.
   claim if succeeds {
@@ -100,6 +106,8 @@ pub fn Gene.apply(edit self, base: Revision, steps: Steps) {
     invariant every exon in @layout.exons {
       is_touched(exon, steps, @layout) or is_kept(exon, @layout, draft)
     }
+
+    invariant rules.has_distinct_ids(draft) and rules.reuses_no_id(@layout, draft)
 
     // Only a step can have moved the start or the stop, and it touches the exons on the way.
     invariant draft.start == @layout.start or steps.has(:start(draft.start))

@@ -173,6 +173,36 @@ test "two curators can move the start and the stop at once, but can't both move 
     == "ERR conflict exon 2 was edited in revision 2"
 }
 
+type Damage =
+  | repeated_id
+  | id_not_given_out
+  | mark_from_the_future
+  | overlap
+  | outside
+  | wrong_phase
+  | partial_codon
+
+test "a saved gene that breaks a rule isn't loaded" {
+  var genome = genome_on(each("+", "-"))
+  expect revise(edit genome, 1, "split 3 311-340").starts_with("r2 ")
+  :model(model) = genome.look_up(:get("abc")) else panic("it was just created")
+  expect bytes.try_decode<Gene>(bytes.encode(model.gene)) == model.gene
+
+  var saved = model.gene.stand_in()
+  edit layout = saved.layout
+  match each(Damage.all) {
+    :repeated_id => layout.exons[5].id = layout.exons[0].id
+    :id_not_given_out => layout.ids_used = 5
+    :mark_from_the_future => layout.exons[0].edited_at = 3
+    :overlap => layout.exons[0].span = Span { low: 11, high: 101 }
+    :outside => layout.span = Span { low: 12, high: 1000 }
+    :wrong_phase => layout.exons[2].phase = 1
+    :partial_codon => layout.stop += 1
+  }
+
+  expect bytes.try_decode<Gene>(bytes.encode(saved)) is none
+}
+
 type Staleness = Int where 0 <= it <= 3
 
 test "a series of edits gets the same verdicts as from the plain version" (

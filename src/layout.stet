@@ -53,6 +53,18 @@ pub fn Layout.check_shape(self) {
   if is_reversed { fail Refusal.stop_before_start }
 }
 
+// Edits keep this true by themselves, so only a model that's being loaded has to be checked.
+pub fn Layout.has_distinct_ids(self) -> Bool {
+  claim result == rules.has_distinct_ids(self)
+
+  var seen = Set<ExonId>()
+  for exon in @exons {
+    if Int(exon.id) > @ids_used or not seen.add(exon.id) { return false }
+  }
+
+  true
+}
+
 fn Layout.coding_bases(self, exon: Exon) -> Int {
   claim result == rules.bases_between(exon.span, @start, @stop)
 

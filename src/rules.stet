@@ -9,7 +9,7 @@ pub spec fn is_well_shaped(layout: Layout) -> Bool {
 }
 
 // The exons are sorted, don't overlap and lie within the gene.
-pub spec fn exons_fit(layout: Layout) -> Bool {
+spec fn exons_fit(layout: Layout) -> Bool {
   exons = layout.exons
   (every at in 1..exons.size { exons[at - 1].span.high < exons[at].span.low })
     and every exon in exons {
@@ -18,7 +18,7 @@ pub spec fn exons_fit(layout: Layout) -> Bool {
 }
 
 // The start and the stop are in exons, and transcription doesn't reach the stop first.
-pub spec fn coding_region_fits(layout: Layout) -> Bool {
+spec fn coding_region_fits(layout: Layout) -> Bool {
   is_in_exon(layout, layout.start) and is_in_exon(layout, layout.stop) and runs_downstream(layout)
 }
 
@@ -59,6 +59,23 @@ pub spec fn bases_between(span: Span, one: Position, other: Position) -> Int {
 
 spec fn bases_up_to(span: Span, limit: Int) -> Int {
   if limit < span.low { 0 } else { min(limit, span.high) - span.low + 1 }
+}
+
+// No two exons have the same id, and none has one that's still to be given out.
+pub spec fn has_distinct_ids(layout: Layout) -> Bool {
+  every at, exon in layout.exons {
+    Int(exon.id) <= layout.ids_used and every other in 0..at { layout.exons[other].id != exon.id }
+  }
+}
+
+pub spec fn has_exon(layout: Layout, id: ExonId) -> Bool {
+  any exon in layout.exons { exon.id == id }
+}
+
+// Each exon of `after` has the id of one in `before`, or an id that had never been given out.
+pub spec fn reuses_no_id(before: Layout, after: Layout) -> Bool {
+  before.ids_used <= after.ids_used
+    and every exon in after.exons { has_exon(before, exon.id) or Int(exon.id) > before.ids_used }
 }
 
 // ## Drafts

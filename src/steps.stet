@@ -3,6 +3,7 @@
 import ./coordinates { Position, Span }
 import ./layout { Exon, ExonId, Layout }
 import ./refusal { Refusal }
+import ./rules
 
 pub type Step =
   | move(ExonId, to: Span)
@@ -46,6 +47,9 @@ pub fn Step.apply(self, edit draft: Layout) {
   claim draft.strand == old draft.strand and draft.span == old draft.span
   claim draft.start == if self is :start(position) { position } else { old draft.start }
   claim draft.stop == if self is :stop(position) { position } else { old draft.stop }
+
+  claim if rules.has_distinct_ids(old draft) { rules.has_distinct_ids(draft) }
+  claim rules.reuses_no_id(old draft, draft)
 
   // The exons that it doesn't name are left alone, and any new one has the mark of one that it
   // does.
