@@ -1,6 +1,7 @@
 // One gene's model, and the rule for accepting an edit to it. Other modules can't write its fields.
 import bytes { Bytes }
 import ./coordinates { Position, Span, Strand }
+import ./edit_rules { after_steps, is_touched, marked }
 import ./layout { Exon, ExonId, Layout, Revision }
 import ./refusal { Refusal }
 import ./rules
@@ -65,6 +66,8 @@ pub fn Gene.new(outline: Outline) -> Gene {
 
 // Applies an edit from a curator who last saw the revision `base`.
 pub fn Gene.apply(edit self, base: Revision, steps: Steps) {
+  claim succeeds == edit_rules.is_fair(old self, base, steps)
+  claim if succeeds { edit_rules.follows_steps(old self, steps, self) }
   claim if fails { identical(self, old self) }
   claim if succeeds { @revision == old @revision + 1 and base < @revision }
 
@@ -102,7 +105,8 @@ pub fn Gene.apply(edit self, base: Revision, steps: Steps) {
 
   revision = @revision + 1
   var draft = @draft_for(base, steps)
-  for step in steps {
+  for done, step in steps {
+    invariant draft == after_steps(marked(self, steps), steps[..done])
     invariant every exon in @layout.exons {
       is_touched(exon, steps, @layout) or is_kept(exon, @layout, draft)
     }
@@ -113,6 +117,7 @@ pub fn Gene.apply(edit self, base: Revision, steps: Steps) {
     invariant draft.start == @layout.start or steps.has(:start(draft.start))
     invariant draft.stop == @layout.stop or steps.has(:stop(draft.stop))
 
+    proof edit_rules.first_failure_is_final(marked(self, steps), steps, done + 1)
     step.apply(edit draft)
   }
 
@@ -125,6 +130,8 @@ pub fn Gene.apply(edit self, base: Revision, steps: Steps) {
 // A step can't name an exon that its own edit creates. The curator would have to guess its id, and
 // someone else's split could make that guess name a different exon.
 fn Gene.check_ids(self, steps: Steps) {
+  claim succeeds == edit_rules.names_only_known_ids(@layout, steps)
+
   for step in steps {
     for id in step.named_exons() {
       if Int(id) > @layout.ids_used { fail Refusal.no_exon(id) }
@@ -135,6 +142,8 @@ fn Gene.check_ids(self, steps: Steps) {
 // Returns a copy of the layout in which the edit's exons are marked with the next revision. Fails
 // if another edit has marked one of them since `base`.
 fn Gene.draft_for(self, base: Revision, steps: Steps) -> Layout {
+  claim succeeds == edit_rules.is_free_of_conflicts(@layout, base, steps)
+  claim if succeeds { result == marked(self, steps) }
   claim if succeeds {
     result == Layout { ..@layout, exons: result.exons } and result.exons.size == @layout.exons.size
   }
@@ -157,10 +166,6 @@ fn Gene.draft_for(self, base: Revision, steps: Steps) -> Layout {
   }
 
   draft
-}
-
-spec fn is_touched(exon: Exon, steps: Steps, before: Layout) -> Bool {
-  any step in steps { step.touches(exon, before) }
 }
 
 spec fn is_untouched(exon: Exon, steps: Steps, before: Layout) -> Bool {

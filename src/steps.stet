@@ -1,6 +1,7 @@
 // The steps that an edit is made of. They're taken in order on a draft, which only has to be a
 // valid model after the last one.
 import ./coordinates { Position, Span }
+import ./edit_rules { after_step, names }
 import ./layout { Exon, ExonId, Layout }
 import ./refusal { Refusal }
 import ./rules
@@ -23,18 +24,12 @@ pub fn Step.named_exons(self) -> List<ExonId> {
   }
 }
 
-pub spec fn Step.names(self, exon: ExonId) -> Bool {
-  match self {
-    :move(id, _) | :split(id, _) => exon == id
-    :merge(id, next) => exon == id or exon == next
-    :start(_) | :stop(_) => false
-  }
-}
-
 // Whether `exon` is one of this step's exons. `before` is the layout that the edit is applied to.
 // Moving the start or the stop touches every exon from its old place to its new one, since those
 // are the exons whose coding part may change.
 pub fn Step.touches(self, exon: Exon, before: Layout) -> Bool {
+  claim result == edit_rules.touches(self, exon, before)
+
   match self {
     :move(id, _) | :split(id, _) => exon.id == id
     :merge(id, next) => exon.id == id or exon.id == next
@@ -44,6 +39,9 @@ pub fn Step.touches(self, exon: Exon, before: Layout) -> Bool {
 }
 
 pub fn Step.apply(self, edit draft: Layout) {
+  claim if succeeds { draft == after_step(old draft, self) }
+  claim if fails refusal { after_step(old draft, self) fails refusal }
+
   claim draft.strand == old draft.strand and draft.span == old draft.span
   claim draft.start == if self is :start(position) { position } else { old draft.start }
   claim draft.stop == if self is :stop(position) { position } else { old draft.stop }
@@ -53,10 +51,10 @@ pub fn Step.apply(self, edit draft: Layout) {
 
   // The exons that it doesn't name are left alone, and any new one has the mark of one that it
   // does.
-  claim every exon in old draft.exons { @names(exon.id) or draft.exons.has(exon) }
+  claim every exon in old draft.exons { names(self, exon.id) or draft.exons.has(exon) }
   claim every exon in draft.exons {
     (old draft.exons).has(exon)
-      or any was in old draft.exons { @names(was.id) and was.edited_at == exon.edited_at }
+      or any was in old draft.exons { names(self, was.id) and was.edited_at == exon.edited_at }
   }
 
   match self {

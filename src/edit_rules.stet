@@ -1,0 +1,140 @@
+// The rules for an edit, in the terms that claims use. Nothing here calls the code that it judges.
+import ./coordinates { Position, Span }
+import ./gene { Gene }
+import ./layout { Exon, ExonId, Layout, Revision }
+import ./refusal { Refusal }
+import ./rules
+import ./steps { Step }
+
+// ## Which exons an edit touches
+
+pub spec fn names(step: Step, exon: ExonId) -> Bool {
+  match step {
+    :move(id, _) | :split(id, _) => exon == id
+    :merge(id, next) => exon == id or exon == next
+    :start(_) | :stop(_) => false
+  }
+}
+
+// `before` is the layout that the whole edit is applied to.
+pub spec fn touches(step: Step, exon: Exon, before: Layout) -> Bool {
+  match step {
+    :start(position) => rules.bases_between(exon.span, before.start, position) > 0
+    :stop(position) => rules.bases_between(exon.span, before.stop, position) > 0
+    :move(_, _) | :split(_, _) | :merge(_, _) => names(step, exon.id)
+  }
+}
+
+pub spec fn is_touched(exon: Exon, steps: [Step], before: Layout) -> Bool {
+  any step in steps { touches(step, exon, before) }
+}
+
+// ## What an edit asks for
+
+// The draft after one step. It fails if the step makes no sense there.
+pub spec fn after_step(draft: Layout, step: Step) -> Layout fails Refusal {
+  exons = draft.exons
+  match step {
+    :move(id, span) => {
+      at = place_of(draft, id)
+      Layout { ..draft, exons: exons.with_item_at(at, Exon { ..exons[at], span }) }
+    }
+    :split(id, intron) => {
+      at = place_of(draft, id)
+      whole = exons[at]
+      if not (whole.span.low < intron.low and intron.high < whole.span.high) {
+        fail :intron_not_inside(id)
+      }
+
+      // No run gets this far. These are the limits of a Size and of a List.
+      if draft.ids_used >= 1 << 56 or exons.size >= 1 << 48 { fail :too_many_exons }
+
+      ids_used = draft.ids_used + 1
+      lower = Exon { ..whole, span: Span { ..whole.span, high: intron.low - 1 } }
+      higher = Exon {
+        ..whole,
+        id: ExonId(ids_used),
+        span: Span { ..whole.span, low: intron.high + 1 },
+      }
+
+      Layout { ..draft, ids_used, exons: exons[..at] + [lower, higher] + exons[at + 1..] }
+    }
+    :merge(id, next) => {
+      at = place_of(draft, id)
+      if place_of(draft, next) != at + 1 { fail :not_neighbors(id, next) }
+      if exons[at].span.high >= exons[at + 1].span.low { fail :overlap(id, next) }
+
+      joined = Exon { ..exons[at], span: Span { ..exons[at].span, high: exons[at + 1].span.high } }
+      Layout { ..draft, exons: exons[..at] + [joined] + exons[at + 2..] }
+    }
+    :start(start) => Layout { ..draft, start }
+    :stop(stop) => Layout { ..draft, stop }
+  }
+}
+
+spec fn place_of(draft: Layout, id: ExonId) -> Int fails Refusal {
+  draft.exons.find_where(exon => exon.id == id) else fail :merged_away(id)
+}
+
+pub spec fn after_steps(draft: Layout, steps: [Step]) -> Layout fails Refusal {
+  last = steps.last() else return draft
+  after_step(after_steps(draft, steps[..steps.size - 1]), last)
+}
+
+// The gene's layout, with the edit's exons marked with the next revision.
+pub spec fn marked(gene: Gene, steps: [Step]) -> Layout {
+  revision = Revision.of(gene.revision + 1) else gene.revision  // No run overflows it.
+  exons = gene.layout.exons.map(exon => {
+    if is_touched(exon, steps, gene.layout) { Exon { ..exon, edited_at: revision } } else { exon }
+  })
+
+  Layout { ..gene.layout, exons }
+}
+
+// ## Whether it's accepted
+
+// Every edit that meets this has to be accepted, however old its base is.
+pub spec fn is_fair(gene: Gene, base: Revision, steps: [Step]) -> Bool {
+  base <= gene.revision
+    and names_only_known_ids(gene.layout, steps)
+    and is_free_of_conflicts(gene.layout, base, steps)
+    and after_steps(marked(gene, steps), steps) returns draft
+    and rules.can_be_saved(draft, gene.revision + 1)
+}
+
+pub spec fn names_only_known_ids(layout: Layout, steps: [Step]) -> Bool {
+  every step in steps {
+    match step {
+      :move(id, _) | :split(id, _) => Int(id) <= layout.ids_used
+      :merge(id, next) => Int(id) <= layout.ids_used and Int(next) <= layout.ids_used
+      :start(_) | :stop(_) => true
+    }
+  }
+}
+
+pub spec fn is_free_of_conflicts(layout: Layout, base: Revision, steps: [Step]) -> Bool {
+  every exon in layout.exons {
+    exon.edited_at <= base or not is_touched(exon, steps, layout)
+  }
+}
+
+// `after` is what the steps say, and nothing else has changed but phases and the revision.
+pub spec fn follows_steps(before: Gene, steps: [Step], after: Gene) -> Bool {
+  after_steps(marked(before, steps), steps) returns draft
+    and rules.differs_only_in_phases(after.layout, draft)
+}
+
+// ## Lemmas
+
+pub proof fn first_failure_is_final(draft: Layout, steps: [Step], count: Int) {
+  require 0 <= count <= steps.size
+  claim if after_steps(draft, steps[..count]) fails refusal {
+    after_steps(draft, steps) fails refusal
+  }
+
+  decreases steps.size
+
+  if count < steps.size {
+    first_failure_is_final(draft, steps[..steps.size - 1], count)
+  }
+}
