@@ -124,6 +124,24 @@ pub spec fn follows_steps(before: Gene, steps: [Step], after: Gene) -> Bool {
     and rules.differs_only_in_phases(after.layout, draft)
 }
 
+// ## Why it's refused
+
+// What the refusal says is true. An edit that has several faults may be refused for any of them.
+pub spec fn is_reason(refusal: Refusal, gene: Gene, base: Revision, steps: [Step]) -> Bool {
+  layout = gene.layout
+  match refusal {
+    :future_revision(current) => current == gene.revision and base > current
+    :no_exon(id) => Int(id) > layout.ids_used and any step in steps { names(step, id) }
+    :conflict(id, revision) => revision > base and any exon in layout.exons {
+      exon.id == id and exon.edited_at == revision and is_touched(exon, steps, layout)
+    }
+    else => {
+      draft = after_steps(marked(gene, steps), steps) catch fault { return refusal == fault }
+      rules.is_flaw(refusal, draft, gene.revision + 1)
+    }
+  }
+}
+
 // ## Lemmas
 
 pub proof fn first_failure_is_final(draft: Layout, steps: [Step], count: Int) {

@@ -54,6 +54,9 @@ pub proof fn loads_as_it_was_saved(gene: Gene) { claim Gene.from_stand_in(gene.s
 pub fn Gene.new(outline: Outline) -> Gene {
   claim succeeds == rules.can_be_saved(rules.first_draft(outline), revision: 1)
   claim if succeeds { rules.is_created_from(result, outline) }
+  claim if fails refusal {
+    rules.is_flaw(refusal, rules.first_draft(outline), revision: 1)
+  }
 
   Outline { chromosome, strand, span, start, stop, exons: spans } = outline
   exons =
@@ -68,6 +71,7 @@ pub fn Gene.new(outline: Outline) -> Gene {
 pub fn Gene.apply(edit self, base: Revision, steps: Steps) {
   claim succeeds == edit_rules.is_fair(old self, base, steps)
   claim if succeeds { edit_rules.follows_steps(old self, steps, self) }
+  claim if fails refusal { edit_rules.is_reason(refusal, old self, base, steps) }
   claim if fails { identical(self, old self) }
   claim if succeeds { @revision == old @revision + 1 and base < @revision }
 
@@ -131,6 +135,11 @@ pub fn Gene.apply(edit self, base: Revision, steps: Steps) {
 // someone else's split could make that guess name a different exon.
 fn Gene.check_ids(self, steps: Steps) {
   claim succeeds == edit_rules.names_only_known_ids(@layout, steps)
+  claim if fails refusal {
+    refusal is :no_exon(id)
+      and Int(id) > @layout.ids_used
+      and any step in steps { edit_rules.names(step, id) }
+  }
 
   for step in steps {
     for id in step.named_exons() {
@@ -143,6 +152,10 @@ fn Gene.check_ids(self, steps: Steps) {
 // if another edit has marked one of them since `base`.
 fn Gene.draft_for(self, base: Revision, steps: Steps) -> Layout {
   claim succeeds == edit_rules.is_free_of_conflicts(@layout, base, steps)
+  claim if fails refusal {
+    refusal is :conflict(_, _) and edit_rules.is_reason(refusal, self, base, steps)
+  }
+
   claim if succeeds { result == marked(self, steps) }
   claim if succeeds {
     result == Layout { ..@layout, exons: result.exons } and result.exons.size == @layout.exons.size

@@ -32,6 +32,7 @@ pub data Layout {
 // Refuses exons or a coding region that no gene could have.
 pub fn Layout.check_shape(self) {
   claim succeeds == rules.is_well_shaped(self)
+  claim if fails refusal { rules.is_shape_flaw(refusal, self) }
 
   if @exons.size > max_exons { fail Refusal.too_many_exons }
 
@@ -101,6 +102,7 @@ pub fn Layout.set_phases(edit self, revision: Revision) {
   proved require rules.is_in_exon(self, @stop)
   claim succeeds == rules.keeps_frame(old self, revision)
   claim if succeeds { rules.is_in_frame(self) }
+  claim if fails refusal { rules.is_frame_flaw(refusal, old self, revision) }
 
   // Only phases change, and only those of the edit's exons.
   claim self == Layout { ..old self, exons: @exons } and @exons.size == old @exons.size
@@ -120,16 +122,15 @@ pub fn Layout.set_phases(edit self, revision: Revision) {
 // Fails with the first exon, in the direction of transcription, at which the frame breaks.
 fn Layout.check_frame(self, phases: [Phase], revision: Revision) {
   proved require phases.size == @exons.size and rules.is_in_exon(self, @stop)
-  claim succeeds
-    == (rules.coding_length(self, @exons) % 3 == 0
-      and every at, exon in @exons { exon.edited_at == revision or exon.phase == phases[at] })
+  proved require every at, phase in phases { phase == rules.coding_length_before(self, at) % 3 }
+  claim succeeds == rules.keeps_frame(self, revision)
+  claim if fails refusal { rules.is_frame_flaw(refusal, self, revision) }
 
   extra_bases = @coding_length() % 3
   for done in 0..@exons.size {
-    invariant every at, exon in @exons {
+    invariant every at in 0..@exons.size {
       if (if @strand is :forward { at < done } else { at >= @exons.size - done }) {
-        (exon.edited_at == revision or exon.phase == phases[at])
-          and (extra_bases == 0 or not exon.span.has(@stop))
+        not rules.breaks_frame(self, revision, at)
       }
     }
 

@@ -3,6 +3,7 @@
 import ./coordinates { Position, Span }
 import ./gene { Gene, Outline }
 import ./layout { Exon, ExonId, Layout }
+import ./refusal { Refusal }
 
 pub spec fn is_well_shaped(layout: Layout) -> Bool {
   layout.exons.size <= 1000 and exons_fit(layout) and coding_region_fits(layout)
@@ -88,9 +89,15 @@ pub spec fn can_be_saved(draft: Layout, revision: Int) -> Bool {
 
 // The coding region is whole codons, and only marked exons would change phase.
 pub spec fn keeps_frame(draft: Layout, revision: Int) -> Bool {
-  coding_length(draft, draft.exons) % 3 == 0 and every at, exon in draft.exons {
-    exon.edited_at == revision or exon.phase == coding_length_before(draft, at) % 3
-  }
+  coding_length(draft, draft.exons) % 3 == 0
+    and every at in 0..draft.exons.size { not is_shifted(draft, revision, at) }
+}
+
+spec fn is_shifted(draft: Layout, revision: Int, at: Int) -> Bool {
+  require 0 <= at < draft.exons.size
+
+  exon = draft.exons[at]
+  exon.edited_at != revision and exon.phase != coding_length_before(draft, at) % 3
 }
 
 pub spec fn differs_only_in_phases(saved: Layout, draft: Layout) -> Bool {
@@ -110,6 +117,73 @@ pub spec fn is_created_from(gene: Gene, outline: Outline) -> Bool {
   gene.revision == 1
     and gene.chromosome == outline.chromosome
     and differs_only_in_phases(gene.layout, first_draft(outline))
+}
+
+// ## Why a draft is refused
+
+// What the refusal says is true of the draft. Its frame is only judged once its shape is right.
+pub spec fn is_flaw(refusal: Refusal, draft: Layout, revision: Int) -> Bool {
+  if is_well_shaped(draft) {
+    is_frame_flaw(refusal, draft, revision)
+  } else {
+    is_shape_flaw(refusal, draft)
+  }
+}
+
+pub spec fn is_shape_flaw(refusal: Refusal, draft: Layout) -> Bool {
+  exons = draft.exons
+  match refusal {
+    :too_many_exons => exons.size > 1000
+    :outside(id) => any exon in exons {
+      exon.id == id and (exon.span.low < draft.span.low or exon.span.high > draft.span.high)
+    }
+    :overlap(id, next) => any at in 1..exons.size {
+      exons[at - 1].id == id
+        and exons[at].id == next
+        and exons[at - 1].span.high >= exons[at].span.low
+    }
+    :start_not_in_exon => not is_in_exon(draft, draft.start)
+    :stop_not_in_exon => not is_in_exon(draft, draft.stop)
+    :stop_before_start => not runs_downstream(draft)
+    else => false
+  }
+}
+
+// The refusal names an exon at which the frame breaks, and it's whole in every exon upstream.
+pub spec fn is_frame_flaw(refusal: Refusal, draft: Layout, revision: Int) -> Bool {
+  any at in 0..draft.exons.size {
+    describes_break(refusal, draft, revision, at) and every other in 0..draft.exons.size {
+      is_upstream = if draft.strand is :forward { other < at } else { other > at }
+      not is_upstream or not breaks_frame(draft, revision, other)
+    }
+  }
+}
+
+spec fn describes_break(refusal: Refusal, draft: Layout, revision: Int, at: Int) -> Bool {
+  require 0 <= at < draft.exons.size
+
+  exon = draft.exons[at]
+  if is_shifted(draft, revision, at) {
+    refusal is :frameshift(id, from, to)
+      and id == exon.id
+      and from == exon.phase
+      and to == coding_length_before(draft, at) % 3
+  } else {
+    refusal is :partial_codon(id, extra_bases)
+      and id == exon.id
+      and ends_mid_codon(draft, exon)
+      and extra_bases == coding_length(draft, draft.exons) % 3
+  }
+}
+
+pub spec fn breaks_frame(draft: Layout, revision: Int, at: Int) -> Bool {
+  require 0 <= at < draft.exons.size
+
+  is_shifted(draft, revision, at) or ends_mid_codon(draft, draft.exons[at])
+}
+
+spec fn ends_mid_codon(draft: Layout, exon: Exon) -> Bool {
+  exon.span.low <= draft.stop <= exon.span.high and coding_length(draft, draft.exons) % 3 != 0
 }
 
 // ## Lemmas
