@@ -124,6 +124,65 @@ pub spec fn follows_steps(before: Gene, steps: [Step], after: Gene) -> Bool {
     and rules.differs_only_in_phases(after.layout, draft)
 }
 
+// ## What an accepted edit never does
+// These don't use `after_step` or `is_fair`, so they'd catch a mistake that the code shares with
+// those.
+
+pub spec fn does_no_harm(before: Gene, base: Revision, steps: [Step], after: Gene) -> Bool {
+  base <= before.revision
+    and after.revision == before.revision + 1
+    and stays_in_place(before, after)
+    and rules.reuses_no_id(before.layout, after.layout)
+    and names_only_present_exons(before.layout, steps)
+    and is_free_of_conflicts(before.layout, base, steps)
+    and spares_untouched_exons(before.layout, steps, after.layout)
+    and spares_unseen_work(before.layout, base, after.layout)
+    and marks_its_exons(before.layout, steps, after.layout, after.revision)
+}
+
+// No edit can make room for an exon by widening the gene.
+spec fn stays_in_place(before: Gene, after: Gene) -> Bool {
+  after.chromosome == before.chromosome
+    and after.layout.strand == before.layout.strand
+    and after.layout.span == before.layout.span
+}
+
+// An exon that was merged away has no mark left to conflict with, so naming one has to be refused.
+pub spec fn names_only_present_exons(layout: Layout, steps: [Step]) -> Bool {
+  every step in steps {
+    match step {
+      :move(id, _) | :split(id, _) => rules.has_exon(layout, id)
+      :merge(id, next) => rules.has_exon(layout, id) and rules.has_exon(layout, next)
+      :start(_) | :stop(_) => true
+    }
+  }
+}
+
+pub spec fn spares_untouched_exons(before: Layout, steps: [Step], after: Layout) -> Bool {
+  every exon in before.exons {
+    is_touched(exon, steps, before) or is_kept(exon, before, after)
+  }
+}
+
+// Whatever counts as touching, nobody undoes work that they haven't seen.
+spec fn spares_unseen_work(before: Layout, base: Revision, after: Layout) -> Bool {
+  every exon in before.exons { exon.edited_at <= base or is_kept(exon, before, after) }
+}
+
+// Whatever it touches or creates is marked, so that it counts against later stale edits.
+pub spec fn marks_its_exons(before: Layout, steps: [Step], after: Layout, revision: Int) -> Bool {
+  every exon in after.exons {
+    exon.edited_at == revision or (before.exons.has(exon) and not is_touched(exon, steps, before))
+  }
+}
+
+// The exon is still there, with the same id, ends, phase and mark, and as many coding bases.
+spec fn is_kept(exon: Exon, before: Layout, after: Layout) -> Bool {
+  after.exons.has(exon)
+    and rules.bases_between(exon.span, after.start, after.stop)
+      == rules.bases_between(exon.span, before.start, before.stop)
+}
+
 // ## Why it's refused
 
 // What the refusal says is true. An edit that has several faults may be refused for any of them.

@@ -71,38 +71,9 @@ pub fn Gene.new(outline: Outline) -> Gene {
 pub fn Gene.apply(edit self, base: Revision, steps: Steps) {
   claim succeeds == edit_rules.is_fair(old self, base, steps)
   claim if succeeds { edit_rules.follows_steps(old self, steps, self) }
+  claim if succeeds { edit_rules.does_no_harm(old self, base, steps, self) }
   claim if fails refusal { edit_rules.is_reason(refusal, old self, base, steps) }
   claim if fails { identical(self, old self) }
-  claim if succeeds { @revision == old @revision + 1 and base < @revision }
-
-  // The gene stays where it is, so no edit can make room for an exon by widening it.
-  claim @chromosome == old @chromosome and @layout.strand == old @layout.strand
-  claim @layout.span == old @layout.span
-
-  claim rules.reuses_no_id(old @layout, @layout)
-
-  // None of the edit's exons has been touched since `base`, and the others stay as they were.
-  claim if succeeds {
-    every exon in old @layout.exons {
-      if is_touched(exon, steps, old @layout) {
-        exon.edited_at <= base
-      } else {
-        is_kept(exon, old @layout, @layout)
-      }
-    }
-  }
-
-  // Whatever it touches or creates is marked, so that it counts against later stale edits.
-  claim if succeeds {
-    every exon in @layout.exons {
-      exon.edited_at == @revision or is_untouched(exon, steps, old @layout)
-    }
-  }
-
-  // Whatever counts as touching, nobody undoes work that they haven't seen.
-  claim every exon in old @layout.exons {
-    if exon.edited_at > base { is_kept(exon, old @layout, @layout) }
-  }
 
   if base > @revision { fail Refusal.future_revision(@revision) }
   @check_ids(steps)
@@ -111,10 +82,10 @@ pub fn Gene.apply(edit self, base: Revision, steps: Steps) {
   var draft = @draft_for(base, steps)
   for done, step in steps {
     invariant draft == after_steps(marked(self, steps), steps[..done])
-    invariant every exon in @layout.exons {
-      is_touched(exon, steps, @layout) or is_kept(exon, @layout, draft)
-    }
+    invariant edit_rules.spares_untouched_exons(@layout, steps, draft)
+    invariant edit_rules.marks_its_exons(@layout, steps, draft, revision)
 
+    invariant edit_rules.names_only_present_exons(@layout, steps[..done])
     invariant rules.has_distinct_ids(draft) and rules.reuses_no_id(@layout, draft)
 
     // Only a step can have moved the start or the stop, and it touches the exons on the way.
@@ -126,7 +97,11 @@ pub fn Gene.apply(edit self, base: Revision, steps: Steps) {
   }
 
   draft.check_shape()
+  prove edit_rules.spares_untouched_exons(@layout, steps, draft)
+  prove edit_rules.marks_its_exons(@layout, steps, draft, revision)
   draft.set_phases(revision)
+  prove edit_rules.spares_untouched_exons(@layout, steps, draft)
+  prove edit_rules.marks_its_exons(@layout, steps, draft, revision)
   @layout = draft
   @revision = revision
 }
@@ -179,15 +154,4 @@ fn Gene.draft_for(self, base: Revision, steps: Steps) -> Layout {
   }
 
   draft
-}
-
-spec fn is_untouched(exon: Exon, steps: Steps, before: Layout) -> Bool {
-  before.exons.has(exon) and not is_touched(exon, steps, before)
-}
-
-// The exon is still there, with the same id, ends, phase and mark, and as many coding bases.
-spec fn is_kept(exon: Exon, before: Layout, after: Layout) -> Bool {
-  after.exons.has(exon)
-    and rules.bases_between(exon.span, after.start, after.stop)
-      == rules.bases_between(exon.span, before.start, before.stop)
 }

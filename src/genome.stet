@@ -2,9 +2,11 @@
 // the commands, so they depend on nothing but the state.
 import bytes { Bytes }
 import server/state_machine
+import ./edit_rules
 import ./gene { Gene, Name, Outline }
 import ./layout { Revision }
 import ./refusal { Refusal }
+import ./rules
 import ./steps { Steps }
 
 const max_listed = 500
@@ -51,11 +53,27 @@ pub fn Genome.execute(edit self, command: Command) -> Model fails Refusal {
     }
   }
 
-  // An edit goes to the gene that it names, and leaves alone what its curator hasn't seen.
-  claim if succeeds and command is :revise(name, base, _) {
-    result.name == name and (old @genes).get(name) is some(was) and every exon in was.layout.exons {
-      exon.edited_at <= base or result.gene.layout.exons.has(exon)
-    }
+  // A CREATE saves the model that it describes, exactly if that's valid and its name is free.
+  claim if command is :create(name, _) and (old @genes).has(name) { fails :exists }
+  claim if command is :create(name, outline) and not (old @genes).has(name) {
+    draft = rules.first_draft(outline)
+    succeeds == rules.can_be_saved(draft, revision: 1)
+      and (if succeeds {
+        result.name == name and rules.is_created_from(result.gene, outline)
+      })
+      and (if fails refusal { rules.is_flaw(refusal, draft, revision: 1) })
+  }
+
+  // An EDIT goes to the gene that it names, and keeps every rule with its own base and steps.
+  claim if command is :revise(name, _, _) and not (old @genes).has(name) { fails :no_gene }
+  claim if command is :revise(name, base, steps) and (old @genes).get(name) is some(was) {
+    succeeds == edit_rules.is_fair(was, base, steps)
+      and (if succeeds {
+        result.name == name
+          and edit_rules.follows_steps(was, steps, result.gene)
+          and edit_rules.does_no_harm(was, base, steps, result.gene)
+      })
+      and (if fails refusal { edit_rules.is_reason(refusal, was, base, steps) })
   }
 
   match command {
