@@ -136,6 +136,7 @@ pub spec fn does_no_harm(before: Gene, base: Revision, steps: [Step], after: Gen
     and names_only_present_exons(before.layout, steps)
     and is_free_of_conflicts(before.layout, base, steps)
     and spares_untouched_exons(before.layout, steps, after.layout)
+    and spares_start_and_stop(before.layout, steps, after.layout)
     and spares_unseen_work(before.layout, base, after.layout)
     and marks_its_exons(before.layout, steps, after.layout, after.revision)
 }
@@ -162,6 +163,12 @@ pub spec fn spares_untouched_exons(before: Layout, steps: [Step], after: Layout)
   every exon in before.exons {
     is_touched(exon, steps, before) or is_kept(exon, before, after)
   }
+}
+
+// Only a step can have moved the start or the stop, and it touches the exons on the way.
+pub spec fn spares_start_and_stop(before: Layout, steps: [Step], after: Layout) -> Bool {
+  (after.start == before.start or steps.has(:start(after.start)))
+    and (after.stop == before.stop or steps.has(:stop(after.stop)))
 }
 
 // Whatever counts as touching, nobody undoes work that they haven't seen.

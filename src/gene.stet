@@ -87,10 +87,7 @@ pub fn Gene.apply(edit self, base: Revision, steps: Steps) {
 
     invariant edit_rules.names_only_present_exons(@layout, steps[..done])
     invariant rules.has_distinct_ids(draft) and rules.reuses_no_id(@layout, draft)
-
-    // Only a step can have moved the start or the stop, and it touches the exons on the way.
-    invariant draft.start == @layout.start or steps.has(:start(draft.start))
-    invariant draft.stop == @layout.stop or steps.has(:stop(draft.stop))
+    invariant edit_rules.spares_start_and_stop(@layout, steps, draft)
 
     proof edit_rules.first_failure_is_final(marked(self, steps), steps, done + 1)
     step.apply(edit draft)

@@ -2,7 +2,7 @@
 // mark on each exon, and these proofs show that the marks are as good as a record of every edit.
 import ./edit_rules { does_no_harm, is_touched, names }
 import ./gene { Gene }
-import ./layout { ExonId, Layout, Revision }
+import ./layout { Exon, ExonId, Layout, Revision }
 import ./rules { has_exon }
 import ./steps { Step }
 
@@ -39,6 +39,45 @@ pub proof fn stale_edits_are_disjoint(edits: [Accepted], earlier: Int, later: In
   if has_among_its_exons(edits[earlier], id) { exon_stays_marked(edits, earlier, later - 1, id) }
 }
 
+pub type CodingEnd = start | stop
+
+pub spec fn moves(accepted: Accepted, end: CodingEnd) -> Bool {
+  any step in accepted.steps {
+    if end is :start { step is :start(_) } else { step is :stop(_) }
+  }
+}
+
+// Nobody moves the start or the stop without having seen it moved, wherever it has gone since.
+pub proof fn coding_ends_arent_overwritten(
+  edits: [Accepted],
+  earlier: Int,
+  later: Int,
+  end: CodingEnd,
+) {
+  require is_history(edits), was_unseen(edits, earlier, later)
+  claim not (moves(edits[earlier], end) and moves(edits[later], end))
+
+  if moves(edits[earlier], end) {
+    end_stays_marked(edits, earlier, later - 1, end)
+    marked_end_conflicts(edits[later], end, edits[earlier].after.revision)
+  }
+}
+
+// An edit that's sent again isn't accepted again, whatever was accepted in between.
+pub proof fn no_edit_is_accepted_twice(edits: [Accepted], earlier: Int, later: Int) {
+  require is_history(edits), 0 <= earlier < later < edits.size, edits[earlier].steps.size >= 1
+  claim edits[later].base != edits[earlier].base or edits[later].steps != edits[earlier].steps
+
+  if edits[later].base == edits[earlier].base {
+    match edits[earlier].steps[0] {
+      :move(id, _) | :split(id, _) | :merge(id, _) =>
+        stale_edits_are_disjoint(edits, earlier, later, id)
+      :start(_) => coding_ends_arent_overwritten(edits, earlier, later, :start)
+      :stop(_) => coding_ends_arent_overwritten(edits, earlier, later, :stop)
+    }
+  }
+}
+
 // An id that has gone never comes back.
 pub proof fn ids_are_never_reused(edits: [Accepted], earlier: Int, later: Int, id: ExonId) {
   require is_history(edits), 0 <= earlier <= later < edits.size
@@ -65,4 +104,45 @@ proof fn exon_stays_marked(edits: [Accepted], from: Int, to: Int, id: ExonId) {
   decreases to
 
   if from < to { exon_stays_marked(edits, from, to - 1, id) }
+}
+
+spec fn holds_end(exon: Exon, layout: Layout, end: CodingEnd) -> Bool {
+  position = if end is :start { layout.start } else { layout.stop }
+  exon.span.low <= position <= exon.span.high
+}
+
+spec fn is_end_marked_since(layout: Layout, end: CodingEnd, revision: Int) -> Bool {
+  every exon in layout.exons {
+    not holds_end(exon, layout, end) or exon.edited_at >= revision
+  }
+}
+
+proof fn end_stays_marked(edits: [Accepted], from: Int, to: Int, end: CodingEnd) {
+  require is_history(edits), 0 <= from <= to < edits.size, moves(edits[from], end)
+  claim is_end_marked_since(edits[to].after.layout, end, edits[from].after.revision)
+  claim edits[from].after.revision <= edits[to].after.revision
+  decreases to
+
+  if from < to { end_stays_marked(edits, from, to - 1, end) }
+  end_is_marked_or_stays(edits[to], end)
+}
+
+proof fn end_is_marked_or_stays(it: Accepted, end: CodingEnd) {
+  require edit_rules.spares_start_and_stop(it.before.layout, it.steps, it.after.layout)
+  require edit_rules.marks_its_exons(it.before.layout, it.steps, it.after.layout, it.after.revision)
+  claim every exon in it.after.layout.exons {
+    if holds_end(exon, it.after.layout, end) and exon.edited_at != it.after.revision {
+      it.before.layout.exons.has(exon)
+        and holds_end(exon, it.before.layout, end)
+        and not moves(it, end)
+    }
+  }
+}
+
+proof fn marked_end_conflicts(it: Accepted, end: CodingEnd, revision: Int) {
+  require edit_rules.is_free_of_conflicts(it.before.layout, it.base, it.steps)
+  require is_end_marked_since(it.before.layout, end, revision), it.base < revision
+  claim not moves(it, end)
+
+  prove any exon in it.before.layout.exons { holds_end(exon, it.before.layout, end) }
 }
