@@ -15,6 +15,9 @@ pub type Genome {
   genes: Map<Name, Gene> = Map(),
   names_by_chromosome: Map<Name, List<Name>> = Map(),  // oldest first, so that pages don't shift
 }
+  claim every chromosome, names in @names_by_chromosome {
+    every name in names { @genes.get(name)?.chromosome == chromosome }
+  }
 
 pub Genome is Bytes
 
@@ -36,7 +39,15 @@ pub type Reply = state_machine.Reply<Model, Refusal, Found>
 
 pub shared port Engine = state_machine.Machine<Genome, Command, Query, Model, Refusal, Found>
 
-pub fn Genome.new() -> Genome { Genome {} }
+pub fn Genome.new() -> Genome {
+  claim result.genes.is_empty() and result.names_by_chromosome.is_empty()
+
+  Genome {}
+}
+
+spec fn Genome.names_on(self, chromosome: Name) -> [Name] {
+  if @names_by_chromosome.get(chromosome) is some(names) { names } else { [] }
+}
 
 pub fn Genome.execute(edit self, command: Command) -> Model fails Refusal {
   claim if fails { identical(self, old self) }
@@ -76,6 +87,16 @@ pub fn Genome.execute(edit self, command: Command) -> Model fails Refusal {
       and (if fails refusal { edit_rules.is_reason(refusal, was, base, steps) })
   }
 
+  // A new gene goes at the end of its chromosome's listing, and nothing else changes a listing.
+  claim every chromosome: Name {
+    was = (old self).names_on(chromosome)
+    if succeeds and command is :create(name, outline) and outline.chromosome == chromosome {
+      @names_on(chromosome) == was + [name]
+    } else {
+      @names_on(chromosome) == was
+    }
+  }
+
   match command {
     :create(name, outline) => {
       if @genes.has(name) { fail Refusal.exists }
@@ -93,6 +114,23 @@ pub fn Genome.execute(edit self, command: Command) -> Model fails Refusal {
 }
 
 pub fn Genome.look_up(self, query: Query) -> Found {
+  claim if query is :get(name) {
+    if @genes.get(name) is some(gene) {
+      result == :model(Model { name, gene })
+    } else {
+      result is :no_gene
+    }
+  }
+
+  claim if query is :list(chromosome, skip) {
+    names = @names_on(chromosome)
+    result is :revisions(page)
+      and page.size == min(max(names.size - skip, 0), 500)
+      and every at, row in page {
+        row.0 == names[skip + at] and @genes.get(row.0)?.revision == row.1
+      }
+  }
+
   match query {
     :get(name) => :model(Model { name, gene: @genes.get(name) else return :no_gene })
     :list(chromosome, skip) => {

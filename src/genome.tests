@@ -28,6 +28,22 @@ test "a long listing comes in pages" {
   expect ask(edit genome, "LIST chr1 -1") == "ERR syntax"
 }
 
+// A Genome's fields without its claim.
+data Unchecked is Bytes { genes: Map<Name, Gene>, names_by_chromosome: Map<Name, List<Name>> }
+
+test "a saved genome isn't loaded if a listing has a gene that isn't on its chromosome" {
+  var genome = Genome.new()
+  _ = create(edit genome, "abc", "chr1")
+  _ = create(edit genome, "other", "chr2")
+  expect bytes.try_decode<Genome>(bytes.encode(genome)) == genome
+
+  var saved = Unchecked { genes: genome.genes, names_by_chromosome: genome.names_by_chromosome }
+  expect bytes.try_decode<Genome>(bytes.encode(saved)) == genome
+
+  saved.names_by_chromosome["chr1"].push(each("missing", "other"))
+  expect bytes.try_decode<Genome>(bytes.encode(saved)) is none
+}
+
 test "a name is 1 to 64 visible ASCII characters" {
   var genome = Genome.new()
   expect create(edit genome, "n".repeat(64), "HLA-A*01:01").starts_with("OK ")
