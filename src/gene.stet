@@ -38,11 +38,11 @@ pub Gene is StandIn {
   }
 
   fn from_stand_in(take saved: SavedGene) -> Gene? {
-    var layout = saved.layout
+    layout = take saved.layout
     if layout.exons.any(exon => exon.edited_at > saved.revision) { return none }
     if not layout.has_distinct_ids() { return none }
     layout.check_shape() catch _ { return none }
-    layout.set_phases(saved.revision + 1) catch _ { return none }
+    if not layout.is_in_frame() { return none }
     Gene { chromosome: saved.chromosome, revision: saved.revision, layout }
   }
 }
@@ -78,7 +78,7 @@ pub fn Gene.apply(edit self, base: Revision, steps: Steps) {
   if base > @revision { fail Refusal.future_revision(@revision) }
   @check_ids(steps)
 
-  revision = @revision + 1
+  revision = next_revision(@revision)
   var draft = @draft_for(base, steps)
   for done, step in steps {
     invariant draft == after_steps(marked(self, steps), steps[..done])
@@ -147,8 +147,12 @@ fn Gene.draft_for(self, base: Revision, steps: Steps) -> Layout {
   for edit exon in draft.exons {
     if not steps.any(step => step.touches(exon, @layout)) { continue }
     if exon.edited_at > base { fail Refusal.conflict(exon.id, exon.edited_at) }
-    exon.edited_at = @revision + 1
+    exon.edited_at = next_revision(@revision)
   }
 
   draft
+}
+
+fn next_revision(revision: Revision) -> Revision {
+  revision.checked_add(1) else panic("no gene is edited 2^63 times")
 }

@@ -203,6 +203,12 @@ test "a saved gene that breaks a rule isn't loaded" {
   expect bytes.try_decode<Gene>(bytes.encode(saved)) is none
 }
 
+test "a gene loads at any revision" {
+  :model(model) = genome_on("+").look_up(:get("abc")) else panic("it was just created")
+  saved = SavedGene { ..model.gene.stand_in(), revision: Int.max_value() }
+  expect bytes.try_decode<Gene>(bytes.encode(saved))?.revision == Int.max_value()
+}
+
 type Staleness = Int where 0 <= it <= 3
 
 test "a series of edits gets the same verdicts as from the plain version" (

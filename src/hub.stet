@@ -82,8 +82,9 @@ fn Hub.answer_requests(edit self) {
   // A shutdown lets the batch finish, so that its senders learn what became of it.
   outcomes = tasks.uncanceled(batch_timeout, () => state_machine.call_all(Engine, batch))
   for index, reply in outcomes {
-    @send(senders[index], replies.text(reply))
-    if reply is :answered(model) { @tell_others(senders[index], replies.notice(model)) }
+    sender = senders.get(index) else panic("the engine gives one reply for each request")
+    @send(sender, replies.text(reply))
+    if reply is :answered(model) { @tell_others(sender, replies.notice(model)) }
   }
 
   // An edit may have been saved with no notice, so clients have to reconnect and read again.
@@ -103,7 +104,8 @@ fn Hub.send(edit self, id: ClientId, line: Str) {
   if @sockets.send(id, line) is not :full { return }
 
   // Because of that :full, a :writable event will say when the client has caught up.
-  @clients[id].is_behind = true
+  edit client = @clients.get(id) else panic("an open socket has a client")
+  client.is_behind = true
   @sockets.set_max_unsent(id, unsent_bytes_to_drop)
   if @sockets.send(id, line) is :full { @sockets.abort(id) }
   @sockets.set_max_unsent(id, unsent_bytes_to_pause)
@@ -111,7 +113,8 @@ fn Hub.send(edit self, id: ClientId, line: Str) {
 
 fn Hub.close_finished(edit self) {
   for id in @clients.keys() {
-    match @clients[id].intake {
+    client = @clients.get(id) else panic("closing one client removes no other")
+    match client.intake {
       :open => continue
       :ended => {}
       :bad_line => @send(id, replies.bad_syntax)

@@ -74,6 +74,7 @@ fn Layout.coding_bases(self, exon: Exon) -> Int {
 
 // The phase that each exon should have.
 fn Layout.phases(self) -> List<Phase> {
+  proved require @exons.size <= max_exons
   claim result.size == @exons.size
   claim every at, phase in result { phase == rules.coding_length_before(self, at) % 3 }
 
@@ -92,14 +93,22 @@ fn Layout.phases(self) -> List<Phase> {
 }
 
 fn Layout.coding_length(self) -> Int {
+  proved require @exons.size <= max_exons  // so that the sum can't overflow
   claim result == rules.coding_length(self, @exons)
 
   @exons.sum(exon => @coding_bases(exon))
 }
 
+pub fn Layout.is_in_frame(self) -> Bool {
+  proved require rules.is_well_shaped(self)
+  claim result == rules.is_in_frame(self)
+
+  @coding_length() % 3 == 0 and @exons.map(exon => exon.phase) == @phases()
+}
+
 // Gives new phases to the exons that `revision` touches. The others have to keep theirs.
 pub fn Layout.set_phases(edit self, revision: Revision) {
-  proved require rules.is_in_exon(self, @stop)
+  proved require rules.is_well_shaped(self)
   claim succeeds == rules.keeps_frame(old self, revision)
   claim if succeeds { rules.is_in_frame(self) }
   claim if fails refusal { rules.is_frame_flaw(refusal, old self, revision) }
@@ -121,7 +130,7 @@ pub fn Layout.set_phases(edit self, revision: Revision) {
 
 // Fails with the first exon, in the direction of transcription, at which the frame breaks.
 fn Layout.check_frame(self, phases: [Phase], revision: Revision) {
-  proved require phases.size == @exons.size and rules.is_in_exon(self, @stop)
+  proved require phases.size == @exons.size and rules.is_well_shaped(self)
   proved require every at, phase in phases { phase == rules.coding_length_before(self, at) % 3 }
   claim succeeds == rules.keeps_frame(self, revision)
   claim if fails refusal { rules.is_frame_flaw(refusal, self, revision) }

@@ -1,6 +1,10 @@
 // curation --listen HOST:PORT --data FOLDER
 //
 // A server on which curators edit gene models. README.md describes its protocol.
+
+// One loop serves everyone, so a panic in any module would end the server.
+must only panic explicitly
+
 import cli
 import net
 import serving

@@ -23,7 +23,7 @@ spec fn coding_region_fits(layout: Layout) -> Bool {
   is_in_exon(layout, layout.start) and is_in_exon(layout, layout.stop) and runs_downstream(layout)
 }
 
-pub spec fn is_in_exon(layout: Layout, position: Position) -> Bool {
+spec fn is_in_exon(layout: Layout, position: Position) -> Bool {
   any exon in layout.exons { exon.span.low <= position <= exon.span.high }
 }
 
