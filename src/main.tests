@@ -119,6 +119,18 @@ test "everyone is disconnected if an edit may have been saved with no notice" wi
   })
 }
 
+test "one doubtful edit in a batch is enough to disconnect everyone" with scenarios {
+  with_server(() => {
+    _ = send("ann", create_abc)
+    _ = send("bo", "GET abc\n")
+    set_disk_fault(:error)
+    answers = write_bytes("ann", "GET abc\nEDIT abc 1 move 1 99-200\n", 1m)
+    expect answers.bytes() == new_abc + "ERR unknown\n"
+    reply = write_bytes("bo", "", 1s)
+    expect reply.bytes() == "" and reply.is_closed()
+  })
+}
+
 test "a shutdown answers the edit that's being saved" with scenarios {
   with_server(() => {
     _ = send("ann", create_abc)
@@ -166,6 +178,81 @@ test "a client that isn't reading holds up only its own requests, and loses none
     model = send("ann", "GET big\n")
     reply = write_bytes_until("bo", "", 30s, so_far => so_far.bytes().ends_with(new_abc))
     expect reply.bytes().utf8_lossy() == model.repeat(201) + new_abc
+  })
+}
+
+// ## Clients that fall behind
+
+// Has bo ask for far more than its socket holds, and read none of it.
+fn stall_bo() {
+  exons = List.filled_by(1000, at => "{at + 1}-{at + 1}").join(" ")
+  set_disk_fault(:slow(2s))
+  if send("bo", "CREATE big chr1 + 1-1000 1 3 {exons}\n" + "GET big\n".repeat(40)) != "" {
+    panic("bo was answered before it stopped reading")
+  }
+
+  set_disk_fault(:ok)
+  wait(5s)
+}
+
+// Returns the lines that were waiting for bo, up to the reply to one more request.
+fn catch_up_bo() -> List<Text> {
+  reply = write_bytes_until("bo", "LIST chr9\n", 30s, so_far => so_far.bytes().ends_with("OK 0\n"))
+  reply.bytes().utf8_lossy().lines().map(line => copy line)
+}
+
+test "a client that has fallen behind still hears of every edit, in order" with scenarios {
+  with_server(() => {
+    stall_bo()
+    _ = send("ann", create_abc)
+    _ = send_many("ann", 40, at => "EDIT abc {at + 1} move 3 501-{600 + at}")
+
+    lines = catch_up_bo()
+    expect lines.filter(is_notice) == List.filled_by(41, at => "CHANGED abc {at + 1} chr1")
+    expect lines.count(line => line.starts_with("OK big 1 ")) == 41
+  })
+}
+
+test "a client that takes nothing for 60 s is disconnected" with scenarios {
+  with_server(() => {
+    stall_bo()
+    (pause, is_kept) = each((50s, true), (60s, false))
+    wait(pause)
+    expect (catch_up_bo().last() == "OK 0") == is_kept
+  })
+}
+
+test "a shutdown gives a client that isn't reading 3 s" with scenarios {
+  with_server(() => {
+    stall_bo()
+    since = checkpoint()
+    began = Clock.now()
+    send_sigterm()
+    expect 3s <= Clock.now() - began < 4s
+    expect since.exit_codes() == [0]
+  })
+}
+
+test "a client can listen in silence for 24 hours" with scenarios {
+  with_server(() => {
+    _ = send("bo", "GET abc\n")
+    (silence, heard) = each((24h - 1m, "CHANGED abc 1 chr1\n"), (24h + 1m, ""))
+    wait(silence, jumps: 4)
+    _ = send("ann", create_abc)
+    reply = write_bytes("bo", "", 1s)
+    expect reply.bytes() == heard and reply.is_closed() == heard.is_empty()
+  })
+}
+
+test "the 257th client waits until another has left" with scenarios {
+  with_server(() => {
+    for number in 1..=256 {
+      expect send("curator-{number}", "GET abc\n") == "ERR no-gene\n"
+    }
+
+    expect send("late", "GET abc\n") == ""
+    close("curator-1")
+    expect receive("late") == "ERR no-gene\n"
   })
 }
 
@@ -286,5 +373,23 @@ test "whatever fails, what was confirmed is kept, and a retry isn't applied twic
 
     expect send("reader", "GET abc\n")
       == "OK abc 3 chr1 + 1-1000 151 560 1:101-110:0 4:121-200:0 2:301-400:2 3:501-700:0\n"
+  })
+}
+
+test "whatever fails, a client that's still connected has heard of every saved edit"
+    with scenarios {
+  with_server(() => {
+    _ = send("first", create_abc)
+    _ = send("watcher", "GET abc\n")
+    edits = ["EDIT abc 1 move 1 99-200", "EDIT abc 1 move 2 304-400", "EDIT abc 1 move 3 501-700"]
+    _ = simulate(() => tasks.map_index(3, i => exchange("curator-{i}", edits[i])))
+
+    wait(1m)  // Every edit has been saved or given up by now.
+    arrived = write_bytes("watcher", "", 1s)
+    heard = arrived.bytes().utf8_lossy().lines().map(revision_in)
+    expect heard == List.filled_by(heard.size, earlier => earlier + 2)
+    if not arrived.is_closed() {
+      expect revision_in(exchange("watcher", "GET abc")) == heard.size + 1
+    }
   })
 }
