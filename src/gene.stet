@@ -84,21 +84,19 @@ pub fn Gene.apply(edit self, base: Revision, steps: Steps) {
     invariant draft == after_steps(marked(self, steps), steps[..done])
     invariant edit_rules.spares_untouched_exons(@layout, steps, draft)
     invariant edit_rules.marks_its_exons(@layout, steps, draft, revision)
-
-    invariant edit_rules.names_only_present_exons(@layout, steps[..done])
     invariant rules.has_distinct_ids(draft) and rules.reuses_no_id(@layout, draft)
     invariant edit_rules.spares_start_and_stop(@layout, steps, draft)
+
+    // A step has to find its exons in the draft, and `check_ids` has ruled out the new ones.
+    invariant edit_rules.names_only_present_exons(@layout, steps[..done])
 
     proof edit_rules.first_failure_is_final(marked(self, steps), steps, done + 1)
     step.apply(edit draft)
   }
 
   draft.check_shape()
-  prove edit_rules.spares_untouched_exons(@layout, steps, draft)
-  prove edit_rules.marks_its_exons(@layout, steps, draft, revision)
   draft.set_phases(revision)
   prove edit_rules.spares_untouched_exons(@layout, steps, draft)
-  prove edit_rules.marks_its_exons(@layout, steps, draft, revision)
   @layout = draft
   @revision = revision
 }

@@ -143,6 +143,4 @@ proof fn marked_end_conflicts(it: Accepted, end: CodingEnd, revision: Int) {
   require edit_rules.is_free_of_conflicts(it.before.layout, it.base, it.steps)
   require is_end_marked_since(it.before.layout, end, revision), it.base < revision
   claim not moves(it, end)
-
-  prove any exon in it.before.layout.exons { holds_end(exon, it.before.layout, end) }
 }
