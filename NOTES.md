@@ -14,13 +14,15 @@
 5. An accepted edit raises the revision by exactly one, and a rejected one changes nothing.
 6. Once I'm told that my edit was accepted, it survives a crash.
 7. While I'm connected, I hear of everyone else's accepted edits, once each and in order.
+8. An edit that breaks no rule is accepted, however old its revision, and does what its steps say. If I send it again, it isn't applied twice.
+9. An id names one exon of its gene, and is never used again.
 
 ## Other rules
 - A name is 1 to 64 visible ASCII characters, and case matters. A gene's name is unique across chromosomes.
 - Positions go up to 10^12. A number that's out of range, or a span whose ends are reversed, is a syntax error.
 - Every gene has a coding region. A gene can't be deleted, and its name, chromosome, strand and span never change.
 - The server has no sequence, so it doesn't check codons or splice sites, and two exons may have no bases between them.
-- A new gene's exons get the ids 1, 2, 3 and so on, from the lowest position up. An id is never used again.
+- A new gene's exons get the ids 1, 2, 3 and so on, from the lowest position up.
 - A move can't take an exon past its neighbor, and a step can't name an exon that its own edit creates.
 - A step that changes nothing still touches its exons, and its edit still raises the revision.
 - A stale edit is checked against the latest model, so it can be disjoint from the others and still be rejected, as for an overlap.

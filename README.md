@@ -65,9 +65,31 @@ A rejection is `ERR`, a code, and perhaps a reason. If it's about an exon, the n
 If you get `unknown` or no reply, it's safe to reconnect and send the same edit. If it was saved, it conflicts with itself.
 
 ## What's proved
-- In every saved model, the exons are sorted, don't overlap and lie within the gene, and the start and the stop are in exons. Each phase is the coding length before its exon modulo three, and the total is a multiple of three. The server checks all this on each edit and each load, and what's proved is that no model can break it and pass.
-- An edit is accepted only if none of the exons that it touches has been touched since its revision. Each exon records the last revision that touched it, and an accepted edit updates that for all that it touches or creates.
-- An exon that an edit doesn't touch keeps its id, ends, phase and number of coding bases. So does every exon that was edited after the revision that the edit names.
-- An accepted edit raises its gene's revision by exactly one, and changes no other gene. A rejected one changes nothing.
+The proofs go from a parsed request to its answer and the models that it leaves. Their terms are in src/rules.stet and src/edit_rules.stet.
 
-The rest is only tested: that a fair edit is accepted and does what its steps say, that ids aren't reused, which exon a rejection names, parsing requests and wording replies, listings, notices, and recovery from crashes and disk faults. Concurrent curators' replies are tested to match some serial order of their edits on a plain version of the rules.
+**Every saved model**
+- The exons are sorted, don't overlap and lie within the gene, and the start and the stop are in exons. Each phase is the coding length before its exon modulo three, and the total is a multiple of three. The server checks all this on each edit and each load, and what's proved is that exactly the valid models pass.
+- No two exons have the same id, and an id that has gone never comes back. A load checks that they're distinct, too.
+- The gene's chromosome, strand and span never change.
+- The checks on a load accept every gene that the server can make, and leave it as it was.
+
+**Each request**
+- A `CREATE` is accepted exactly if its name is free and its model is valid, and it saves that model.
+- An `EDIT` is accepted exactly if it's fair. That means that its gene, revision and exons exist, none of the exons that it touches has been touched since that revision, each step makes sense where it comes, and the result is a valid model in which no untouched exon has changed phase. The new model is what its steps say.
+- An exon that an edit doesn't touch keeps its id, ends, phase and number of coding bases. So does every exon that was edited after the revision that the edit names.
+- An accepted edit raises its gene's revision by exactly one, and changes no other gene. A rejected request changes nothing.
+- The reason for a rejection is true, though a request with several faults may get any of them. If its only fault is the frame, the rejection names the first exon, in the direction of transcription, that's untouched and would change phase or that would end the coding region mid-codon.
+- `GET` answers with the saved model. `LIST` answers with the right page of the chromosome's genes, oldest first, and their latest revisions.
+
+**Any series of accepted edits to a gene** (src/history.stet)
+- A stale edit shares no exon with any edit accepted since its revision. That includes exons which those edits created or merged away. Each edit's exons are found on the model that it was applied to.
+- Nobody moves the start or the stop without having seen its last move.
+- An edit that's sent again is never accepted twice.
+
+**Panics.** One would end the server, and the other proofs say nothing of a request that panics. No index or sum in src/ can cause one, short of a count that passes 2^56. There are also five explicit panics, which each say what they assume. Running out of memory and the libraries' own code aren't covered.
+
+## What's only tested
+- Parsing requests, wording replies, and sending each reply to the client that asked.
+- Notices, slow clients, and the limits on connections.
+- Writing the models to disk and reading them back, and recovery from crashes and disk faults. That includes that a restart goes on from the last accepted edit, which the proofs about a series of edits take as given.
+- That concurrent curators' replies match some serial order of their edits. This is compared with a plain version of the rules that shares nothing with the code or the proofs.
