@@ -138,6 +138,12 @@ test "a stale edit conflicts with both parts of a split, and with both sides of 
   expect revise(edit genome, 1, "split 3 311-340").starts_with("r4 ")
 }
 
+test "an edit that names an exon after merging it away is told so, and not that it conflicts" {
+  step = each("merge 2 3", "move 2 101-200", "split 2 111-120", "merge 1 2")
+  expect revise_new("+", "merge 1 2; {step}")
+    == "ERR merge exon 2 is merged into another by an earlier step"
+}
+
 test "the start and the stop can move in frame, even to another exon" {
   expect revise_new("+", "start 302")
     == "r2 302 560 1:11-50:0 2:101-200:0 3:301-400:0 4:501-600:0 5:701-800:0"
