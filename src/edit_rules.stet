@@ -201,7 +201,9 @@ pub spec fn is_reason(refusal: Refusal, gene: Gene, base: Revision, steps: [Step
     :conflict(id, revision) => revision > base and any exon in layout.exons {
       exon.id == id and exon.edited_at == revision and is_touched(exon, steps, layout)
     }
-    :merged_away(id) if Int(id) > layout.ids_used => false
+    :merged_away(id) => Int(id) <= layout.ids_used
+      and not rules.has_exon(layout, id)
+      and any step in steps { names(step, id) }
     else => {
       draft = after_steps(marked(gene, steps), steps) catch fault { return refusal == fault }
       rules.is_flaw(refusal, draft, gene.revision + 1)
