@@ -52,10 +52,10 @@ A rejection is `ERR`, a code, and perhaps a reason. If it's about an exon, the n
 
 | Code | Meaning |
 |-|-|
-| `conflict` | One of the edit's exons has been edited since its revision, or merged away |
+| `conflict` | One of the edit's exons has been edited since its revision, or an accepted edit has merged it away |
 | `phase` | The frame breaks at this exon. It's the first one downstream that's untouched and would change phase, or else the one where the coding region would end mid-codon |
 | `outside`, `overlap`, `coding` | An exon would leave the gene or reach the next one, or the start or the stop is misplaced |
-| `split`, `merge` | The intron isn't inside the exon, or the exons aren't neighbors |
+| `split`, `merge` | The intron isn't inside the exon, the exons aren't neighbors, or a step names an exon that an earlier step merges away. To join three, write `merge 1 2; merge 1 3` |
 | `exists`, `no-gene`, `no-exon`, `revision` | The name is taken, or there's no such gene, exon or revision |
 | `too-many-exons` | A gene can have 1,000 |
 | `unavailable` | The disk or the memory is full or failing. Nothing was done |

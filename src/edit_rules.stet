@@ -73,7 +73,7 @@ pub spec fn after_step(draft: Layout, step: Step) -> Layout fails Refusal {
 }
 
 spec fn place_of(draft: Layout, id: ExonId) -> Int fails Refusal {
-  draft.exons.find_where(exon => exon.id == id) else fail :merged_away(id)
+  draft.exons.find_where(exon => exon.id == id) else fail :merged_by_own_step(id)
 }
 
 pub spec fn after_steps(draft: Layout, steps: [Step]) -> Layout fails Refusal {
@@ -96,20 +96,10 @@ pub spec fn marked(gene: Gene, steps: [Step]) -> Layout {
 // Every edit that meets this has to be accepted, however old its base is.
 pub spec fn is_fair(gene: Gene, base: Revision, steps: [Step]) -> Bool {
   base <= gene.revision
-    and names_only_known_ids(gene.layout, steps)
+    and names_only_present_exons(gene.layout, steps)
     and is_free_of_conflicts(gene.layout, base, steps)
     and after_steps(marked(gene, steps), steps) returns draft
     and rules.can_be_saved(draft, gene.revision + 1)
-}
-
-pub spec fn names_only_known_ids(layout: Layout, steps: [Step]) -> Bool {
-  every step in steps {
-    match step {
-      :move(id, _) | :split(id, _) => Int(id) <= layout.ids_used
-      :merge(id, next) => Int(id) <= layout.ids_used and Int(next) <= layout.ids_used
-      :start(_) | :stop(_) => true
-    }
-  }
 }
 
 pub spec fn is_free_of_conflicts(layout: Layout, base: Revision, steps: [Step]) -> Bool {
@@ -204,6 +194,7 @@ pub spec fn is_reason(refusal: Refusal, gene: Gene, base: Revision, steps: [Step
     :merged_away(id) => Int(id) <= layout.ids_used
       and not rules.has_exon(layout, id)
       and any step in steps { names(step, id) }
+    :merged_by_own_step(id) if not rules.has_exon(layout, id) => false
     else => {
       draft = after_steps(marked(gene, steps), steps) catch fault { return refusal == fault }
       rules.is_flaw(refusal, draft, gene.revision + 1)

@@ -87,9 +87,6 @@ pub fn Gene.apply(edit self, base: Revision, steps: Steps) {
     invariant rules.has_distinct_ids(draft) and rules.reuses_no_id(@layout, draft)
     invariant edit_rules.spares_start_and_stop(@layout, steps, draft)
 
-    // A step has to find its exons in the draft, and `check_ids` has ruled out the new ones.
-    invariant edit_rules.names_only_present_exons(@layout, steps[..done])
-
     proof edit_rules.first_failure_is_final(marked(self, steps), steps, done + 1)
     step.apply(edit draft)
   }
@@ -101,19 +98,19 @@ pub fn Gene.apply(edit self, base: Revision, steps: Steps) {
   @revision = revision
 }
 
-// A step can't name an exon that its own edit creates. The curator would have to guess its id, and
-// someone else's split could make that guess name a different exon.
+// A step can only name an exon that's in the model, and not one that its own edit creates. The
+// curator would have to guess that id, and someone else's split could make it a different exon's.
 fn Gene.check_ids(self, steps: Steps) {
-  claim succeeds == edit_rules.names_only_known_ids(@layout, steps)
+  claim succeeds == edit_rules.names_only_present_exons(@layout, steps)
   claim if fails refusal {
-    refusal is :no_exon(id)
-      and Int(id) > @layout.ids_used
-      and any step in steps { edit_rules.names(step, id) }
+    (refusal is :no_exon(_) | :merged_away(_))
+      and edit_rules.is_reason(refusal, self, @revision, steps)
   }
 
   for step in steps {
     for id in step.named_exons() {
       if Int(id) > @layout.ids_used { fail Refusal.no_exon(id) }
+      if not @layout.exons.any(exon => exon.id == id) { fail Refusal.merged_away(id) }
     }
   }
 }

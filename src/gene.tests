@@ -135,6 +135,8 @@ test "a stale edit conflicts with both parts of a split, and with both sides of 
   expect revise(edit genome, 2, "move 1 12-50") == "ERR conflict exon 1 was edited in revision 3"
   expect revise(edit genome, 2, "move 2 99-200")
     == "ERR conflict exon 2 has been merged into another"
+  expect revise(edit genome, 2, "merge 3 4; merge 2 3")
+    == "ERR conflict exon 2 has been merged into another"
   expect revise(edit genome, 1, "split 3 311-340").starts_with("r4 ")
 }
 
@@ -142,6 +144,11 @@ test "an edit that names an exon after merging it away is told so, and not that 
   step = each("merge 2 3", "move 2 101-200", "split 2 111-120", "merge 1 2")
   expect revise_new("+", "merge 1 2; {step}")
     == "ERR merge exon 2 is merged into another by an earlier step"
+}
+
+test "three exons are joined by naming the first one twice" {
+  expect revise_new("+", "merge 1 2; merge 1 3; move 1 11-399")
+    == "r2 151 560 1:11-399:0 4:501-600:0 5:701-800:0"
 }
 
 test "the start and the stop can move in frame, even to another exon" {

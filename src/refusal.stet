@@ -7,8 +7,9 @@ pub type Refusal =
   | no_exon(ExonId)
   | future_revision(current: Revision)
   | conflict(ExonId, edited_at: Revision)  // The exon was edited after the edit's base.
-  | merged_away(ExonId)
-  | intron_not_inside(ExonId)  // A split has to leave some of the exon on each side.
+  | merged_away(ExonId)                    // An accepted edit merged it into another.
+  | merged_by_own_step(ExonId)             // It's in the model, but an earlier step merges it away.
+  | intron_not_inside(ExonId)              // A split has to leave some of the exon on each side.
   | not_neighbors(ExonId, ExonId)
   | too_many_exons
   | outside(ExonId)          // The exon isn't within the gene.

@@ -38,6 +38,7 @@ fn refusal_text(refusal: Refusal) -> Text {
     :future_revision(current) => "revision the latest is {current}"
     :conflict(exon, revision) => "conflict exon {exon} was edited in revision {revision}"
     :merged_away(exon) => "conflict exon {exon} has been merged into another"
+    :merged_by_own_step(exon) => "merge exon {exon} is merged into another by an earlier step"
     :intron_not_inside(exon) => "split exon {exon} doesn't extend past both ends of the intron"
     :not_neighbors(first, second) => "merge exon {second} isn't the next one after exon {first}"
     :too_many_exons => "too-many-exons"

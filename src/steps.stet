@@ -93,7 +93,7 @@ fn merge(edit draft: Layout, id: ExonId, next: ExonId) {
   _ = draft.exons.remove(at + 1)
 }
 
-// The id has to be one that the gene has used, so only a merge can have taken it away.
+// The exon was there when the edit began, so only one of its own merges can have taken it away.
 fn find_exon(draft: Layout, id: ExonId) -> Size {
-  draft.exons.find_where(exon => exon.id == id) else fail Refusal.merged_away(id)
+  draft.exons.find_where(exon => exon.id == id) else fail Refusal.merged_by_own_step(id)
 }
