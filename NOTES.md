@@ -28,6 +28,7 @@
 - A stale edit is checked against the latest model, so it can be disjoint from the others and still be rejected, as for an overlap.
 - A line may end in LF or CR LF. A last line with no ending is dropped.
 - Notices begin no later than a connection's first reply, and missed ones aren't sent again. After reconnecting, compare revisions with `LIST`.
+- An edit that got `unknown` never gets a notice. `GET` and `LIST` are `unavailable` until it's settled, so a new connection can't read around it.
 - Up to 256 clients can be connected, and any more wait.
 - A client is disconnected if 2 MB is waiting for it, if it takes none of what's waiting for 60 s, or after 24 hours with no traffic.
 - A shutdown answers the requests that are being saved, drops those that haven't begun, and gives clients 3 s to read.

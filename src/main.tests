@@ -119,6 +119,22 @@ test "everyone is disconnected if an edit may have been saved with no notice" wi
   })
 }
 
+// That edit gets no notice, so a client that read the old model would never learn of it.
+test "a client that reconnects can't read a gene until a doubtful edit is settled" with scenarios {
+  with_server(() => {
+    _ = send("ann", create_abc)
+    set_disk_fault(:error)
+    expect write_bytes("ann", "EDIT abc 1 move 1 99-200\n", 1m).bytes() == "ERR unknown\n"
+    for query in ["GET abc", "LIST chr1"] {
+      expect write_bytes("bo", "{query}\n", 1m).bytes() == "ERR unavailable\n"
+    }
+
+    set_disk_fault(:ok)
+    wait(1m)
+    expect send("bo", "LIST chr1\n") == "OK 1 abc 2\n"
+  })
+}
+
 test "one doubtful edit in a batch is enough to disconnect everyone" with scenarios {
   with_server(() => {
     _ = send("ann", create_abc)
