@@ -4,14 +4,17 @@
 - **What does it take to "preserve reading-frame phase"?** SPEC.md could mean only that the coding length stays a multiple of three. We also reject an edit that would change the phase of an exon that it doesn't touch, so two shifts that cancel out can't garble the exons between them. A curator who means to do that names those exons in the edit.
 - **Which exons are those of an edit that moves the start or the stop?** We count the exon that held it, the one that will, and all those between.
 - **What comes "before" an exon on the reverse strand?** We count in the direction of transcription, so the exons at higher positions. Exons are sorted by position on both strands.
-- **Who may edit?** SPEC.md names no accounts, so anyone who can connect may.
+- **Who may edit?** SPEC.md names no accounts, so anyone who can connect may. They can also crowd the others out: 256 silent connections take every place for 24 hours, and 250 that each send a 64 KB edit to a gene of 1,000 exons hold everyone up for about 5 s. With 256 MB of memory, 250 that don't read their notices make every edit `unavailable` for a minute. The alternative is sign-in, or a quota for each address.
+- **Which model are a stale edit's exons found on?** We use the latest. For `start` and `stop`, the curator's own revision can give more: `stop 54; stop 4` is accepted though the exon that held 54 has since been moved beyond it. That exon isn't changed. The alternative is to keep every revision, and reject such an edit.
+- **How large is the genome?** We save it whole, which takes the memory that README.md gives. With 256 MB, 60,000 genes of ten exons can be saved that way and 90,000 can't, though they're accepted and kept in the log. The alternative is to save a gene at a time, in a format that earlier builds couldn't read.
+- **Will a backup ever be restored?** Revisions would then be used again, as they are if the log is cut short by something else after a crash. An edit from a client that remembers a lost revision could overwrite work that it hadn't seen. We leave it to curators to `GET` their genes again. The alternative is for each edit to name the data's generation too.
 
 ## What must always hold
 1. My work is never overwritten by someone who hadn't seen it. An edit based on an older revision is accepted only if it shares no exon with any edit accepted since.
 2. In every saved model, the exons are sorted, don't overlap and lie within the gene.
 3. Every saved model is in frame. Each exon's phase is the coding length before it modulo three, and the whole coding length is a multiple of three.
 4. An edit leaves the exons that it doesn't touch as they were, phase included. If it would break the frame, I'm told at which exon.
-5. An accepted edit raises the revision by exactly one, and a rejected one changes nothing.
+5. An accepted edit raises the revision by exactly one, and a rejected one changes nothing. `unknown` means that it could be either.
 6. Once I'm told that my edit was accepted, it survives a crash.
 7. While I'm connected, I hear of everyone else's accepted edits, once each and in order.
 8. An edit that breaks no rule is accepted, however old its revision, and does what its steps say. If I send it again, it isn't applied twice.

@@ -7,6 +7,8 @@ Curators connect over TCP and edit the exons of gene models together. Each edit 
 
 There's no sign-in or encryption, so listen only where everyone who can connect may edit. SIGTERM stops the server. After a crash, start the same build again before you upgrade.
 
+The models are all in memory, and are saved together, so allow 4 MB for every 1,000 genes of ten exons. With less, the server may log that its state is too large to be saved whole. No edit is lost, but the folder keeps growing, and you can't upgrade until you've restarted with more memory. Each client that stops reading can hold 2 MB more.
+
 ## A session
 Try it with `nc 127.0.0.1 7000`. The lines marked `>` are the client's.
 
@@ -62,10 +64,10 @@ A rejection is `ERR`, a code, and perhaps a reason. If it's about an exon, the n
 | `unknown` | The disk failed, and the edit may have been saved. Every connection is then closed |
 | `syntax` | The line isn't a request, or is over 64 KB. The connection is then closed |
 
-If you get `unknown` or no reply, it's safe to reconnect and send the same edit. If it was saved, it conflicts with itself.
+If you get `unknown` or no reply, it's safe to reconnect and send the same edit. If it was saved, it conflicts with itself. Someone else's edit can cause the same conflict, so `GET` the gene to see which it was.
 
 ## What's proved
-The proofs go from a parsed request to its answer and the models that it leaves. Their terms are in src/rules.stet and src/edit_rules.stet.
+The proofs go from a parsed request to its answer and the models that it leaves. They assume that the disk and the memory hold up, so they don't cover `unavailable`, which any request can get, or `unknown`, whose edit may have been saved. Their terms are in src/rules.stet and src/edit_rules.stet.
 
 **Every saved model**
 - The exons are sorted, don't overlap and lie within the gene, and the start and the stop are in exons. Each phase is the coding length before its exon modulo three, and the total is a multiple of three. The server checks all this on each edit and each load, and what's proved is that exactly the valid models pass.
@@ -78,7 +80,7 @@ The proofs go from a parsed request to its answer and the models that it leaves.
 - An `EDIT` is accepted exactly if it's fair. That means that its gene, revision and exons exist, none of the exons that it touches has been touched since that revision, each step makes sense where it comes, and the result is a valid model in which no untouched exon has changed phase. The new model is what its steps say.
 - An exon that an edit doesn't touch keeps its id, ends, phase and number of coding bases. So does every exon that was edited after the revision that the edit names.
 - An accepted edit raises its gene's revision by exactly one, and changes no other gene. A rejected request changes nothing.
-- The reason for a rejection is true, though a request with several faults may get any of them. If its only fault is the frame, the rejection names the first exon, in the direction of transcription, that's untouched and would change phase or that would end the coding region mid-codon.
+- The reason for a rejection is true, though a request with several faults may get any of them. A `conflict` is always with an accepted edit. If a request's only fault is the frame, the rejection names the first exon, in the direction of transcription, that's untouched and would change phase or that would end the coding region mid-codon.
 - `GET` answers with the saved model. `LIST` answers with the right page of the chromosome's genes, oldest first, and their latest revisions.
 
 **Any series of accepted edits to a gene** (src/history.stet)
