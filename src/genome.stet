@@ -5,19 +5,23 @@ import server/state_machine
 import ./edit_rules
 import ./gene { Gene, Name, Outline }
 import ./layout { Revision }
+import ./past { Past }
 import ./refusal { Refusal }
 import ./rules
 import ./steps { Steps }
 
 const max_listed = 500
+const no_past = Past.new()
 
 pub type Genome {
   genes: Map<Name, Gene> = Map(),
   names_by_chromosome: Map<Name, List<Name>> = Map(),  // oldest first, so that pages don't shift
+  pasts: Map<Name, Past> = Map(),  // for the genes that have earlier revisions kept
 }
   claim every chromosome, names in @names_by_chromosome {
     every name in names { @genes.get(name)?.chromosome == chromosome }
   }
+  claim every name, past in @pasts { past.size() < (@genes.get(name)?.revision else 0) }
 
 pub Genome is Bytes
 
@@ -27,12 +31,15 @@ pub type Command =
 
 pub Command is Bytes
 
-pub type Query = get(name: Name) | list(chromosome: Name, skip: Size)
+pub type Query =
+  | get(name: Name)
+  | get_at(name: Name, revision: Revision)
+  | list(chromosome: Name, skip: Size)
 
 // A model as it was when a command or a query ran.
 pub data Model { name: Name, gene: Gene }
 
-pub type Found = model(Model) | no_gene | revisions(List<(Name, Revision)>)
+pub type Found = model(Model) | refused(Refusal) | revisions(List<(Name, Revision)>)
 
 pub type Request = state_machine.Call<Command, Query>
 pub type Reply = state_machine.Reply<Model, Refusal, Found>
@@ -107,7 +114,9 @@ pub fn Genome.execute(edit self, command: Command) -> Model fails Refusal {
     }
     :revise(name, base, steps) => {
       edit gene = @genes.get(name) else fail Refusal.no_gene
+      before = copy gene
       gene.apply(base, steps)
+      @pasts.get_or_insert(name, Past.new()).record(before, gene)
       Model { name, gene }
     }
   }
@@ -118,7 +127,7 @@ pub fn Genome.look_up(self, query: Query) -> Found {
     if @genes.get(name) is some(gene) {
       result == :model(Model { name, gene })
     } else {
-      result is :no_gene
+      result is :refused(:no_gene)
     }
   }
 
@@ -132,7 +141,10 @@ pub fn Genome.look_up(self, query: Query) -> Found {
   }
 
   match query {
-    :get(name) => :model(Model { name, gene: @genes.get(name) else return :no_gene })
+    :get(name) => :model(Model { name, gene: @genes.get(name) else return :refused(:no_gene) })
+    :get_at(name, revision) => {
+      :model(Model { name, gene: @gene_at(name, revision) }) catch refusal { :refused(refusal) }
+    }
     :list(chromosome, skip) => {
       names = @names_by_chromosome.get(chromosome) else return :revisions([])
       page = names[min(skip, names.size)..].first_items(max_listed)
@@ -140,3 +152,10 @@ pub fn Genome.look_up(self, query: Query) -> Found {
     }
   }
 }
+
+fn Genome.gene_at(self, name: Name, revision: Revision) -> Gene {
+  latest = @genes.get(name) else fail Refusal.no_gene
+  @past_of(name).gene_at(latest, revision)
+}
+
+fn Genome.past_of(self, name: Name) -> read Past { @pasts.get(name) else no_past }

@@ -3,6 +3,23 @@ import ./genome { Genome, Reply }
 import ./replies
 import ./requests
 
+// The three revisions of a gene that many tests start from.
+pub const abc_requests: List<Text> = [
+  "CREATE abc chr1 + 1-1000 151 560 101-200 301-400 501-600",
+  "EDIT abc 1 split 2 311-340",
+  "EDIT abc 1 move 3 501-650; stop 620",
+]
+
+pub fn genome_after(lines: [Text]) -> Genome {
+  var genome = Genome.new()
+  for line in lines {
+    reply = ask(edit genome, line)
+    if not reply.starts_with("OK ") { panic("{line} got {reply}") }
+  }
+
+  genome
+}
+
 // Returns the reply to a line, without its newline.
 pub fn ask(edit genome: Genome, line: Str) -> Text {
   request = requests.parse(line) else return replies.bad_syntax.trim()

@@ -6,6 +6,7 @@ pub type Refusal =
   | no_gene
   | no_exon(ExonId)
   | future_revision(current: Revision)
+  | no_history                             // That revision is from before the server kept them.
   | conflict(ExonId, edited_at: Revision)  // The exon was edited after the edit's base.
   | merged_away(ExonId)                    // An accepted edit merged it into another.
   | merged_by_own_step(ExonId)             // It's in the model, but an earlier step merges it away.

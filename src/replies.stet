@@ -8,11 +8,10 @@ pub const bad_syntax = "ERR syntax\n"
 pub fn text(reply: Reply) -> Text {
   match reply {
     :answered(model) | :looked_up(:model(model)) => "OK {model_text(model)}\n"
-    :looked_up(:no_gene) => "ERR {refusal_text(:no_gene)}\n"
     :looked_up(:revisions(genes)) => {
       "OK {genes.size}{genes.map(((name, revision)) => " {name} {revision}").join("")}\n"
     }
-    :refused(refusal) => "ERR {refusal_text(refusal)}\n"
+    :refused(refusal) | :looked_up(:refused(refusal)) => "ERR {refusal_text(refusal)}\n"
     :failed(cause) => if cause.had_no_effect() { "ERR unavailable\n" } else { "ERR unknown\n" }
   }
 }
@@ -36,6 +35,7 @@ fn refusal_text(refusal: Refusal) -> Text {
     :no_gene => "no-gene"
     :no_exon(exon) => "no-exon exon {exon} isn't in the model"
     :future_revision(current) => "revision the latest is {current}"
+    :no_history => "no-history"
     :conflict(exon, revision) => "conflict exon {exon} was edited in revision {revision}"
     :merged_away(exon) => "conflict exon {exon} has been merged into another"
     :merged_by_own_step(exon) => "merge exon {exon} is merged into another by an earlier step"

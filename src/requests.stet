@@ -9,14 +9,14 @@ pub fn parse(line: [u8]) -> Request? {
   words = (try line.utf8()).words().list()
   match words {
     ["GET", name] => :look_up(:get(try Name.of(name)))
+    ["GET", name, revision] => :look_up(:get_at(try Name.of(name), try parse_revision(revision)))
     ["LIST", chromosome] => :look_up(:list(try Name.of(chromosome), 0))
     ["LIST", chromosome, skip] => {
       :look_up(:list(try Name.of(chromosome), try Size.of(try skip.parse_digits(10))))
     }
     ["CREATE", name, ..] => :execute(:create(try Name.of(name), try parse_outline(words[2..])))
     ["EDIT", name, base, ..] => {
-      revision = try Revision.of(try base.parse_digits(10))
-      :execute(:revise(try Name.of(name), revision, try parse_steps(words[3..])))
+      :execute(:revise(try Name.of(name), try parse_revision(base), try parse_steps(words[3..])))
     }
     else => none
   }
@@ -54,6 +54,8 @@ fn parse_step(text: Str) -> Step? {
     else => none
   }
 }
+
+fn parse_revision(word: Str) -> Revision? { Revision.of(try word.parse_digits(10)) }
 
 fn parse_id(word: Str) -> ExonId? { ExonId.of(try word.parse_digits(10)) }
 
