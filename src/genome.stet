@@ -5,7 +5,7 @@ import server/state_machine
 import ./edit_rules
 import ./gene { Gene, Name, Outline }
 import ./layout { Revision }
-import ./past { Past }
+import ./past { Entry, Past }
 import ./refusal { Refusal }
 import ./rules
 import ./steps { Steps }
@@ -34,12 +34,17 @@ pub Command is Bytes
 pub type Query =
   | get(name: Name)
   | get_at(name: Name, revision: Revision)
+  | history(name: Name, after: Revision?)
   | list(chromosome: Name, skip: Size)
 
 // A model as it was when a command or a query ran.
 pub data Model { name: Name, gene: Gene }
 
-pub type Found = model(Model) | refused(Refusal) | revisions(List<(Name, Revision)>)
+pub type Found =
+  | model(Model)
+  | history(List<Entry>)
+  | revisions(List<(Name, Revision)>)
+  | refused(Refusal)
 
 pub type Request = state_machine.Call<Command, Query>
 pub type Reply = state_machine.Reply<Model, Refusal, Found>
@@ -144,6 +149,10 @@ pub fn Genome.look_up(self, query: Query) -> Found {
     :get(name) => :model(Model { name, gene: @genes.get(name) else return :refused(:no_gene) })
     :get_at(name, revision) => {
       :model(Model { name, gene: @gene_at(name, revision) }) catch refusal { :refused(refusal) }
+    }
+    :history(name, after) => {
+      latest = @genes.get(name) else return :refused(:no_gene)
+      :history(@past_of(name).entries(latest, after)) catch refusal { :refused(refusal) }
     }
     :list(chromosome, skip) => {
       names = @names_by_chromosome.get(chromosome) else return :revisions([])

@@ -125,7 +125,7 @@ test "a client that reconnects can't read a gene until a doubtful edit is settle
     _ = send("ann", create_abc)
     set_disk_fault(:error)
     expect write_bytes("ann", "EDIT abc 1 move 1 99-200\n", 1m).bytes() == "ERR unknown\n"
-    for query in ["GET abc", "LIST chr1"] {
+    for query in ["GET abc", "GET abc 1", "HISTORY abc", "LIST chr1"] {
       expect write_bytes("bo", "{query}\n", 1m).bytes() == "ERR unavailable\n"
     }
 

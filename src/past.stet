@@ -3,11 +3,16 @@
 import bytes { Bytes }
 import ./coordinates { Position }
 import ./gene { Gene, SavedGene }
-import ./layout { Exon, Layout, Revision }
+import ./layout { Exon, ExonId, Layout, Revision }
 import ./refusal { Refusal }
 
 // This often, a revision is kept whole, so that no read has to go back through more changes.
 const whole_interval = 100
+
+const max_listed = 100
+
+// A revision's exons are those that it touched, created or removed.
+pub data Entry { revision: Int, exons: List<ExonId> }
 
 // What one revision replaced.
 data Change {
@@ -56,6 +61,23 @@ fn missing_from(part: [Exon], all: [Exon]) -> List<Exon> {
 fn Past.count_at(self, latest: Gene, revision: Revision) -> Size {
   if revision > latest.revision { fail Refusal.future_revision(latest.revision) }
   Size.of(@changes.size - (latest.revision - revision)) else fail Refusal.no_history
+}
+
+// The first revisions that follow `after`, or else the oldest one that's kept.
+pub fn Past.entries(self, latest: Gene, after: Revision?) -> List<Entry> {
+  skip = if after is some(revision) { @count_at(latest, revision) } else { 0 }
+  List.filled_by(min(@changes.size - skip, max_listed), at => @entry(latest, skip + at))
+}
+
+fn Past.entry(self, latest: Gene, at: Size) -> Entry {
+  require at < @changes.size
+
+  change = @changes[at]
+  ids_used_after = @changes.get(at + 1)?.ids_used else latest.layout.ids_used
+  var exons = change.exons.map(exon => exon.id).sorted()
+  for id in change.ids_used + 1..=ids_used_after { exons.push(ExonId(id)) }
+
+  Entry { revision: latest.revision - (@changes.size - 1 - at), exons }
 }
 
 // The gene as it was at `revision`.

@@ -1,3 +1,4 @@
+import codec
 import ./genome { Genome }
 import ./helpers { abc_requests, ask, genome_after }
 
@@ -18,9 +19,34 @@ test ask_abc {
   "GET abc 1 2" => "ERR syntax"
 }
 
+test ask_abc {
+  "HISTORY abc"   => "OK 2 2:2,4 3:3"
+  "HISTORY abc 1" => "OK 2 2:2,4 3:3"
+  "HISTORY abc 2" => "OK 1 3:3"
+  "HISTORY abc 3" => "OK 0"
+  "HISTORY abc 4" => "ERR revision the latest is 3"
+  "HISTORY nope"  => "ERR no-gene"
+  "HISTORY abc 0" => "ERR syntax"
+  "HISTORY"       => "ERR syntax"
+}
+
+test "a revision's exons are listed by id, with those that it removed or only passed" {
+  var genome = genome_after(abc_requests + ["EDIT abc 3 start 504", "EDIT abc 4 merge 4 3"])
+  expect ask(edit genome, "HISTORY abc 3") == "OK 2 4:1,2,3,4 5:3,4"
+}
+
+test "a long history comes in pages" {
+  edits = List.filled_by(102, at => "EDIT abc {at + 1} move 3 501-600")
+  var genome = genome_after(abc_requests[..1] + edits)
+  page = List.filled_by(100, at => "{at + 2}:3").join(" ")
+  expect ask(edit genome, "HISTORY abc") == "OK 100 {page}"
+  expect ask(edit genome, "HISTORY abc 101") == "OK 2 102:3 103:3"
+}
+
 test "a new gene can be read at its only revision" {
   var genome = genome_after(abc_requests[..1])
   expect ask(edit genome, "GET abc 1") == ask(edit genome, "GET abc")
+  expect ask(edit genome, each("HISTORY abc", "HISTORY abc 1")) == "OK 0"
 }
 
 test "each revision of a long history reads back as it was answered, also once it's been saved" {
@@ -40,4 +66,29 @@ test "each revision of a long history reads back as it was answered, also once i
 
   genome = bytes.try_decode<Genome>(bytes.encode(genome)) else panic("it didn't load")
   for at, answer in answers { expect ask(edit genome, "GET abc {at + 1}") == answer }
+}
+
+// ## Data from before there was any history
+
+// What the last build without history saved after `abc_requests`.
+const old_genome =
+  "82ec5c9bd2624463687231614361626362436162638315443eb68eb94463687231862958f4615b84c0abb6e1"
+    + "53e3041897c0451c82d02520840119e803196c02a404fc26d85dc0ab78e8010182d0252084186518c8000202"
+    + "82d0252084192d0119360102020482d025208419550119900100030382d025208419f501198a020003"
+
+test "an old gene's history starts at the revision that it had" {
+  saved = codec.from_hex(old_genome) else panic("it's hex")
+  var genome = bytes.try_decode<Genome>(saved) else panic("it didn't load")
+  third = ask_abc("GET abc")
+  expect ask(edit genome, "GET abc") == third and ask(edit genome, "GET abc 3") == third
+  expect ask(edit genome, "HISTORY abc") == "OK 0"
+  expect ask(edit genome, "GET abc 2") == "ERR no-history"
+  expect ask(edit genome, "HISTORY abc 2") == "ERR no-history"
+  expect ask(edit genome, "EDIT abc 1 move 2 304-310")
+    == "ERR conflict exon 2 was edited in revision 2"
+
+  expect ask(edit genome, "EDIT abc 1 move 1 91-200").starts_with("OK abc 4 ")
+  expect ask(edit genome, each("HISTORY abc", "HISTORY abc 3")) == "OK 1 4:1"
+  expect ask(edit genome, "GET abc 3") == third
+  expect ask(edit genome, "GET abc 2") == "ERR no-history"
 }

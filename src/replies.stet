@@ -1,6 +1,7 @@
 // Words the lines that the server sends. README.md describes them.
 import ./coordinates { Span }
 import ./genome { Model, Reply }
+import ./past { Entry }
 import ./refusal { Refusal }
 
 pub const bad_syntax = "ERR syntax\n"
@@ -8,6 +9,9 @@ pub const bad_syntax = "ERR syntax\n"
 pub fn text(reply: Reply) -> Text {
   match reply {
     :answered(model) | :looked_up(:model(model)) => "OK {model_text(model)}\n"
+    :looked_up(:history(entries)) => {
+      "OK {entries.size}{entries.map(entry => " {entry_text(entry)}").join("")}\n"
+    }
     :looked_up(:revisions(genes)) => {
       "OK {genes.size}{genes.map(((name, revision)) => " {name} {revision}").join("")}\n"
     }
@@ -26,6 +30,8 @@ fn model_text(model: Model) -> Text {
   place = "{model.gene.chromosome} {layout.strand.sign} {span_text(layout.span)}"
   "{model.name} {model.gene.revision} {place} {layout.start} {layout.stop} {exons}"
 }
+
+fn entry_text(entry: Entry) -> Text { "{entry.revision}:{entry.exons.map(id => "{id}").join(",")}" }
 
 fn span_text(span: Span) -> Text { "{span.low}-{span.high}" }
 

@@ -10,6 +10,8 @@ pub fn parse(line: [u8]) -> Request? {
   match words {
     ["GET", name] => :look_up(:get(try Name.of(name)))
     ["GET", name, revision] => :look_up(:get_at(try Name.of(name), try parse_revision(revision)))
+    ["HISTORY", name] => :look_up(:history(try Name.of(name), none))
+    ["HISTORY", name, after] => :look_up(:history(try Name.of(name), try parse_revision(after)))
     ["LIST", chromosome] => :look_up(:list(try Name.of(chromosome), 0))
     ["LIST", chromosome, skip] => {
       :look_up(:list(try Name.of(chromosome), try Size.of(try skip.parse_digits(10))))
