@@ -16,6 +16,7 @@ pub type Client {
   lines: LineReader = LineReader.new_fail_fast(max_line_bytes),
   has_stopped_sending: Bool = false,
   has_input_to_parse: Bool = false,
+  postponed: Request? = none,  // It's been parsed, and begins the next round.
   pub intake: Intake = :open,
   pub is_behind: Bool = false,  // Its requests wait until it has read what it was sent.
 }
@@ -37,11 +38,18 @@ pub fn Client.needs_input(self) -> Bool { not @has_input_to_parse }
 
 pub fn Client.is_ready(self) -> Bool { @has_input_to_parse and not @is_behind }
 
-// Returns this client's share of the next round.
+// Returns this client's share of the next round. A HISTORY is a whole share, since its reply can be
+// over a megabyte.
 pub fn Client.take_requests(edit self) -> List<Request> {
   var taken = List<Request>()
   while @is_ready() and taken.size < max_requests_per_round {
-    taken.push(@next_request() else break)
+    request = @postponed.take() else @next_request() else break
+    if request is :look_up(:history(_, _)) {
+      if taken.is_empty() { taken.push(request) } else { @postponed = request }
+      break
+    }
+
+    taken.push(request)
   }
 
   taken

@@ -101,7 +101,11 @@ fn Hub.tell_others(edit self, sender: ClientId, notice: Str) {
 }
 
 fn Hub.send(edit self, id: ClientId, line: Str) {
-  if @sockets.send(id, line) is not :full { return }
+  if @sockets.send(id, line) is not :full {
+    // A line of any length is taken if nothing is waiting, and only the next send gets the :full.
+    if line.size > unsent_bytes_to_pause { @send(id, "") }
+    return
+  }
 
   // Because of that :full, a :writable event will say when the client has caught up.
   edit client = @clients.get(id) else panic("an open socket has a client")

@@ -197,6 +197,25 @@ test "a client that isn't reading holds up only its own requests, and loses none
   })
 }
 
+test "a client can ask for many long histories at once, and isn't disconnected" with scenarios {
+  with_server(() => {
+    exons = List.filled_by(1000, at => "{3 * at + 1}-{3 * at + 3}").join(" ")
+    _ = send("ann", "CREATE big chr1 + 1-3000 1 3000 {exons}\n")
+    _ = send_many("ann", 100, at => "EDIT big {at + 1} stop 3; stop 3000")
+
+    ids = List.filled_by(1000, at => "{at + 1}").join(",")
+    history = "OK 100 {List.filled_by(100, at => "{at + 2}:{ids}").join(" ")}\n"
+    set_disk_fault(:slow(2s))  // so that bo stops reading before its first reply
+    expect send("bo", create_abc + "HISTORY big\n".repeat(8) + "GET abc\n") == ""
+    set_disk_fault(:ok)
+    wait(5s)
+
+    expected = new_abc + history.repeat(8) + new_abc
+    reply = write_bytes_until("bo", "", 30s, so_far => so_far.bytes().size >= expected.size)
+    expect reply.bytes().size == expected.size and reply.bytes() == expected
+  })
+}
+
 // ## Clients that fall behind
 
 // Has bo ask for far more than its socket holds, and read none of it.
