@@ -6,6 +6,7 @@ import ./layout { Exon, ExonId, Layout, Revision }
 import ./refusal { Refusal }
 import ./rules
 import ./steps { Steps }
+import ./undo { Undo }
 
 // The name of a gene or a chromosome.
 pub type Name = Text where 1 <= it.size <= 64 and it.bytes.all(byte => byte is '!'..='~')
@@ -94,6 +95,19 @@ pub fn Gene.apply(edit self, base: Revision, steps: Steps) {
   draft.check_shape()
   draft.set_phases(revision)
   prove edit_rules.spares_untouched_exons(@layout, steps, draft)
+  @layout = draft
+  @revision = revision
+}
+
+// Takes back some of this gene's revisions, as an edit that's based on the last of them.
+pub fn Gene.undo(edit self, undo: Undo) {
+  undo.check_conflicts(@layout)
+  undo.check_room(@layout)
+
+  revision = next_revision(@revision)
+  var draft = undo.draft(@layout, revision)
+  draft.check_shape()
+  draft.set_phases(revision)
   @layout = draft
   @revision = revision
 }

@@ -4,7 +4,7 @@ import bytes { Bytes }
 import server/state_machine
 import ./edit_rules
 import ./gene { Gene, Name, Outline }
-import ./layout { Revision }
+import ./layout { Revision, Revisions }
 import ./past { Entry, Past }
 import ./refusal { Refusal }
 import ./rules
@@ -28,6 +28,7 @@ pub Genome is Bytes
 pub type Command =
   | create(name: Name, outline: Outline)
   | revise(name: Name, base: Revision, steps: Steps)
+  | undo(name: Name, range: Revisions)
 
 pub Command is Bytes
 
@@ -121,6 +122,14 @@ pub fn Genome.execute(edit self, command: Command) -> Model fails Refusal {
       edit gene = @genes.get(name) else fail Refusal.no_gene
       before = copy gene
       gene.apply(base, steps)
+      @pasts.get_or_insert(name, Past.new()).record(before, gene)
+      Model { name, gene }
+    }
+    :undo(name, range) => {
+      edit gene = @genes.get(name) else fail Refusal.no_gene
+      undo = (@pasts.get(name) else no_past).undo_of(gene, range)
+      before = copy gene
+      gene.undo(undo)
       @pasts.get_or_insert(name, Past.new()).record(before, gene)
       Model { name, gene }
     }

@@ -12,6 +12,8 @@ pub type Phase = Int where 0 <= it <= 2
 
 pub type Revision = Int where it >= 1
 
+pub data Revisions { first: Revision, last: Revision } where first <= last
+
 pub data Exon {
   id: ExonId,
   span: Span,

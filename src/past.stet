@@ -3,8 +3,9 @@
 import bytes { Bytes }
 import ./coordinates { Position }
 import ./gene { Gene, SavedGene }
-import ./layout { Exon, ExonId, Layout, Revision }
+import ./layout { Exon, ExonId, Layout, Revision, Revisions }
 import ./refusal { Refusal }
+import ./undo { Undo }
 
 // This often, a revision is kept whole, so that no read has to go back through more changes.
 const whole_interval = 100
@@ -78,6 +79,12 @@ fn Past.entry(self, latest: Gene, at: Size) -> Entry {
   for id in change.ids_used + 1..=ids_used_after { exons.push(ExonId(id)) }
 
   Entry { revision: latest.revision - (@changes.size - 1 - at), exons }
+}
+
+pub fn Past.undo_of(self, latest: Gene, range: Revisions) -> Undo {
+  if range.last > latest.revision { fail Refusal.future_revision(latest.revision) }
+  if range.first == 1 { fail Refusal.first_revision }
+  Undo { before: @gene_at(latest, range.first - 1), after: @gene_at(latest, range.last) }
 }
 
 // The gene as it was at `revision`.

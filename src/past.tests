@@ -84,6 +84,9 @@ test "an old gene's history starts at the revision that it had" {
   expect ask(edit genome, "HISTORY abc") == "OK 0"
   expect ask(edit genome, "GET abc 2") == "ERR no-history"
   expect ask(edit genome, "HISTORY abc 2") == "ERR no-history"
+  expect ask(edit genome, "UNDO abc 3") == "ERR no-history"
+  expect ask(edit genome, "UNDO abc 1-3") == "ERR revision the first can't be undone"
+  expect ask(edit genome, "UNDO abc 2-4") == "ERR revision the latest is 3"
   expect ask(edit genome, "EDIT abc 1 move 2 304-310")
     == "ERR conflict exon 2 was edited in revision 2"
 
@@ -91,4 +94,7 @@ test "an old gene's history starts at the revision that it had" {
   expect ask(edit genome, each("HISTORY abc", "HISTORY abc 3")) == "OK 1 4:1"
   expect ask(edit genome, "GET abc 3") == third
   expect ask(edit genome, "GET abc 2") == "ERR no-history"
+  expect ask(edit genome, "UNDO abc 3-4") == "ERR no-history"
+  expect ask(edit genome, "UNDO abc 4")
+    == "OK abc 5 chr1 + 1-1000 151 620 1:101-200:0 2:301-310:2 4:341-400:0 3:501-650:0"
 }

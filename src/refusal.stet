@@ -6,9 +6,10 @@ pub type Refusal =
   | no_gene
   | no_exon(ExonId)
   | future_revision(current: Revision)
+  | first_revision                         // It created the gene, so it can't be undone.
   | no_history                             // That revision is from before the server kept them.
   | conflict(ExonId, edited_at: Revision)  // The exon was edited after the edit's base.
-  | merged_away(ExonId)                    // An accepted edit merged it into another.
+  | merged_away(ExonId)                    // An accepted edit merged it into another, or undid it.
   | merged_by_own_step(ExonId)             // It's in the model, but an earlier step merges it away.
   | intron_not_inside(ExonId)              // A split has to leave some of the exon on each side.
   | not_neighbors(ExonId, ExonId)

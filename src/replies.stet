@@ -41,6 +41,7 @@ fn refusal_text(refusal: Refusal) -> Text {
     :no_gene => "no-gene"
     :no_exon(exon) => "no-exon exon {exon} isn't in the model"
     :future_revision(current) => "revision the latest is {current}"
+    :first_revision => "revision the first can't be undone"
     :no_history => "no-history"
     :conflict(exon, revision) => "conflict exon {exon} was edited in revision {revision}"
     :merged_away(exon) => "conflict exon {exon} has been merged into another"

@@ -2,7 +2,7 @@
 import ./coordinates { Position, Span, Strand }
 import ./gene { Name, Outline }
 import ./genome { Request }
-import ./layout { ExonId, Revision }
+import ./layout { ExonId, Revision, Revisions }
 import ./steps { Step, Steps }
 
 pub fn parse(line: [u8]) -> Request? {
@@ -20,6 +20,7 @@ pub fn parse(line: [u8]) -> Request? {
     ["EDIT", name, base, ..] => {
       :execute(:revise(try Name.of(name), try parse_revision(base), try parse_steps(words[3..])))
     }
+    ["UNDO", name, range] => :execute(:undo(try Name.of(name), try parse_revisions(range)))
     else => none
   }
 }
@@ -58,6 +59,13 @@ fn parse_step(text: Str) -> Step? {
 }
 
 fn parse_revision(word: Str) -> Revision? { Revision.of(try word.parse_digits(10)) }
+
+fn parse_revisions(word: Str) -> Revisions? {
+  (from, to) = word.cut('-')
+  first = try parse_revision(from)
+  last = try parse_revision(to else from)
+  if first <= last { Revisions { first, last } } else { none }
+}
 
 fn parse_id(word: Str) -> ExonId? { ExonId.of(try word.parse_digits(10)) }
 

@@ -1,0 +1,128 @@
+import ./genome { Genome }
+import ./helpers { abc_requests, ask, genome_after }
+
+// Returns the new revision, start, stop and exons, or else the refusal, which must change nothing.
+fn revise(edit genome: Genome, line: Str) -> Text {
+  before = genome
+  reply = ask(edit genome, line)
+  if reply.starts_with("ERR") {
+    if genome != before { panic("a refused request changed the genome") }
+    return reply
+  }
+
+  words = reply.words().list()
+  "r{words[2]} {words[6..].join(" ")}"
+}
+
+test "an undo keeps later work on other exons, and counts as an edit" {
+  var genome = genome_after(abc_requests)
+  expect ask(edit genome, "UNDO abc 2")
+    == "OK abc 4 chr1 + 1-1000 151 620 1:101-200:0 2:301-400:2 3:501-650:0"
+  expect revise(edit genome, "UNDO abc 2") == "ERR conflict exon 2 was edited in revision 4"
+  expect revise(edit genome, "EDIT abc 3 move 2 304-400")
+    == "ERR conflict exon 2 was edited in revision 4"
+  expect revise(edit genome, "EDIT abc 4 move 4 341-400")
+    == "ERR conflict exon 4 has been merged into another"
+  expect revise(edit genome, "EDIT abc 1 move 1 91-200").starts_with("r5 ")
+}
+
+test "an exon that was removed comes back under a new id, and an undo can be undone" {
+  var genome = genome_after(abc_requests + ["UNDO abc 2", "EDIT abc 4 merge 1 2; move 1 101-399"])
+  expect revise(edit genome, "UNDO abc 5") == "r6 151 620 1:101-200:0 5:301-400:2 3:501-650:0"
+  expect ask(edit genome, "HISTORY abc 3") == "OK 3 4:2,4 5:1,2 6:1,5"
+
+  expect revise(edit genome, "UNDO abc 2-5") == "ERR conflict exon 1 was edited in revision 6"
+  expect revise(edit genome, "UNDO abc 2-6") == "r7 151 560 1:101-200:0 6:301-400:2 3:501-600:0"
+  expect revise(edit genome, "UNDO abc 7") == "r8 151 620 1:101-200:0 7:301-400:2 3:501-650:0"
+  expect ask(edit genome, "HISTORY abc 6") == "OK 2 7:1,3,5,6 8:1,3,6,7"
+}
+
+const create_rev = "CREATE rev chr1 - 1-1000 560 151 101-200 301-400 501-600"
+
+test "new ids are given from the lowest position up, on the reverse strand too" {
+  var genome =
+    genome_after([create_rev, "EDIT rev 1 merge 2 3; merge 1 2; move 1 101-600; stop 153"])
+  expect revise(edit genome, "UNDO rev 2") == "r3 560 151 1:101-200:1 4:301-400:0 5:501-600:0"
+}
+
+test "an exon can't go back onto one that stays" {
+  var genome = genome_after([create_rev, "EDIT rev 1 move 2 361-400", "EDIT rev 2 move 1 101-320"])
+  expect revise(edit genome, "UNDO rev 2") == "ERR overlap exon 2 doesn't begin after exon 1 ends"
+  expect revise(edit genome, "UNDO rev 3").starts_with("r4 ")
+  expect ask(edit genome, "UNDO rev 2")
+    == "OK rev 5 chr1 - 1-1000 560 151 1:101-200:1 2:301-400:0 3:501-600:0"
+}
+
+// Makes one edit after another to a gene whose only coding exon is 1, and then undoes the first.
+fn undo_first(edits: Str) -> Text {
+  var genome = genome_after(["CREATE g chr1 + 1-1000 1 9 1-30 101-200 301-400 501-600"])
+  for done, steps in edits.split('/').list() {
+    reply = revise(edit genome, "EDIT g {done + 1} {steps}")
+    if reply.starts_with("ERR") { panic("{steps} got {reply}") }
+  }
+
+  revise(edit genome, "UNDO g 2")
+}
+
+// Nor can it go past one, even if it had been removed, or the other is new.
+test undo_first {
+  "move 3 451-480 / move 2 411-440"                   => "ERR overlap exon 3 doesn't begin after exon 2 ends"
+  "move 3 211-240 / move 4 251-280"                   => "ERR overlap exon 4 doesn't begin after exon 3 ends"
+  "move 3 211-240 / move 4 251-600 / split 4 281-500" => "ERR overlap exon 4 doesn't begin after exon 3 ends"
+  "merge 2 3; move 2 101-200 / move 4 251-280"        => "ERR overlap exon 4 doesn't begin after exon 3 ends"
+  "move 3 451-480 / move 2 101-301"                   => "ERR overlap exon 3 doesn't begin after exon 2 ends"
+  "move 3 451-480 / move 2 101-300"                   => "r4 1 9 1:1-30:0 2:101-300:0 3:301-400:0 4:501-600:0"
+}
+
+// It conflicts with whatever has touched or removed its exons, even if that changed nothing.
+test undo_first {
+  "move 3 301-401 / move 3 301-401"  => "ERR conflict exon 3 was edited in revision 3"
+  "move 3 301-401 / merge 2 3"       => "ERR conflict exon 3 has been merged into another"
+  "split 3 311-320 / move 5 322-400" => "ERR conflict exon 5 was edited in revision 3"
+  "stop 504 / move 3 301-403"        => "ERR conflict exon 3 was edited in revision 3"
+}
+
+test "an undo moves back only the end of the coding region that its revisions moved" {
+  var genome = genome_after(abc_requests + ["EDIT abc 3 start 154"])
+  expect revise(edit genome, "UNDO abc 3")
+    == "r5 154 560 1:101-200:0 2:301-310:2 4:341-400:0 3:501-600:0"
+  expect revise(edit genome, "EDIT abc 4 stop 563")
+    == "ERR conflict exon 3 was edited in revision 5"
+}
+
+test "the exons of an undo get their phases back" {
+  var genome = genome_after([create_rev, "EDIT rev 1 move 3 500-600; move 2 302-400"])
+  expect revise(edit genome, "GET rev") == "r2 560 151 1:101-200:1 2:302-400:1 3:500-600:0"
+  expect revise(edit genome, "UNDO rev 2") == "r3 560 151 1:101-200:1 2:301-400:0 3:501-600:0"
+}
+
+test "an undo can't take a gene past 1,000 exons" {
+  exons = List.filled_by(1000, at => "{10 * at + 1}-{10 * at + 9}").join(" ")
+  var genome = genome_after([
+    "CREATE big chr1 + 1-10000 1 3 {exons}",
+    "EDIT big 1 merge 2 3",
+    "EDIT big 2 split 5 44-45",
+  ])
+  expect revise(edit genome, "UNDO big 2") == "ERR too-many-exons"
+  expect revise(edit genome, "UNDO big 2-3").starts_with("r4 1 3 1:1-9:0 2:11-19:0 1002:21-29:0 4:")
+}
+
+fn ask_abc(line: Str) -> Text {
+  var genome = genome_after(abc_requests)
+  revise(edit genome, line)
+}
+
+test ask_abc {
+  "UNDO abc 3-3"   => "r4 151 560 1:101-200:0 2:301-310:2 4:341-400:0 3:501-600:0"
+  "UNDO abc 4"     => "ERR revision the latest is 3"
+  "UNDO abc 3-4"   => "ERR revision the latest is 3"
+  "UNDO abc 1"     => "ERR revision the first can't be undone"
+  "UNDO abc 1-3"   => "ERR revision the first can't be undone"
+  "UNDO nope 2"    => "ERR no-gene"
+  "UNDO abc 3-2"   => "ERR syntax"
+  "UNDO abc 0"     => "ERR syntax"
+  "UNDO abc 0-2"   => "ERR syntax"
+  "UNDO abc 2-"    => "ERR syntax"
+  "UNDO abc 2-3-3" => "ERR syntax"
+  "UNDO abc"       => "ERR syntax"
+}
