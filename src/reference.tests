@@ -24,12 +24,19 @@ pub data Reference {
   versions: List<Version>,     // Revision n is at n - 1.
   edit_exons: List<Set<Int>>,  // So are the exons of the edit that made it.
   last_id: Int,
+  order: List<Int>,  // Every id so far, in the order that their exons have to keep.
 }
 
 pub fn Reference.new(sign: Str) -> Reference {
   pieces = List.filled_by(5, at => Piece { id: at + 1, low: 16 * at + 8, high: 16 * at + 17 })
   (start, stop) = if sign == "+" { (27, 62) } else { (62, 27) }
-  Reference { sign, versions: [Version { pieces, start, stop }], edit_exons: [Set()], last_id: 5 }
+  Reference {
+    sign,
+    versions: [Version { pieces, start, stop }],
+    edit_exons: [Set()],
+    last_id: 5,
+    order: [1, 2, 3, 4, 5],
+  }
 }
 
 pub fn Reference.create_line(self) -> Text {
@@ -63,10 +70,22 @@ pub fn verdict_of(reply: Str) -> Verdict {
 pub fn Reference.revision(self) -> Int { @versions.size }
 
 // The reply to a GET.
-pub fn Reference.reply(self) -> Text {
-  now = @versions[@revision() - 1]
+pub fn Reference.reply(self) -> Text { @reply_at(@revision()) }
+
+pub fn Reference.reply_at(self, revision: Int) -> Text {
+  now = @versions[revision - 1]
   exons = now.pieces.map(piece => "{piece.id}:{piece.low}-{piece.high}:{@phase(now, piece)}")
-  "OK abc {@revision()} chr1 {@sign} 1-{gene_size} {now.start} {now.stop} {exons.join(" ")}"
+  "OK abc {revision} chr1 {@sign} 1-{gene_size} {now.start} {now.stop} {exons.join(" ")}"
+}
+
+pub fn Reference.history(self, after: Int) -> Text {
+  entries = @edit_exons[after..].first_items(100)
+  var text = "OK {entries.size}"
+  for at, ids in entries {
+    text.add(" {after + at + 1}:{ids.keys().sorted().map(id => "{id}").join(",")}")
+  }
+
+  text
 }
 
 pub fn Reference.judge(edit self, proposal: Proposal) -> Verdict {
@@ -91,10 +110,64 @@ pub fn Reference.judge(edit self, proposal: Proposal) -> Verdict {
     if is_shifted or ends_mid_codon { return :bad_phase(piece.id) }
   }
 
+  for at, piece in next.pieces {
+    if piece.id > @last_id { @place_after(next.pieces[at - 1].id, piece.id) }
+  }
+
   @versions.push(next)
   @edit_exons.push(exons)
   @last_id = last_id
   :accepted(@reply())
+}
+
+fn Reference.place_after(edit self, earlier: Int, id: Int) {
+  @order.insert(@place_of(earlier) + 1, id)
+}
+
+fn Reference.place_of(self, id: Int) -> Int { @order.find(id) else panic("no exon {id}") }
+
+// Says whether `reply` is right for an undo of these revisions, and applies it if it's accepted.
+pub fn Reference.judge_undo(edit self, first: Int, last: Int, reply: Str) -> Bool {
+  if first == 1 or last > @revision() { return reply.starts_with("ERR revision ") }
+
+  theirs = Set.of(@edit_exons[first - 1..last].flat_map(ids => ids.keys()))
+  var exons = Set.of(@versions[last - 1].pieces.map(piece => piece.id)).intersection(theirs)
+  clashes = exons.filter(id => @edit_exons[last..].any(other => other.has(id)))
+  if not clashes.is_empty() {
+    return clashes.any(id => reply.starts_with("ERR conflict exon {id} "))
+  }
+
+  then = copy @versions[first - 2]
+  now = copy @versions[@revision() - 1]
+  var draft = self, next = now
+  next.pieces.retain(piece => not exons.has(piece.id))
+  for piece in then.pieces.filter(each => theirs.has(each.id)) {
+    var id = piece.id
+    if not exons.has(id) {
+      draft.last_id += 1
+      id = draft.last_id
+      draft.place_after(piece.id, id)
+      exons.add(id)
+    }
+
+    next.pieces.push(Piece { ..piece, id })
+  }
+
+  next.pieces.sort_by(piece => draft.place_of(piece.id))
+  if @versions[first - 1..last].any(each => each.start != then.start) { next.start = then.start }
+  if @versions[first - 1..last].any(each => each.stop != then.stop) { next.stop = then.stop }
+  if not @is_well_formed(next) {
+    return last < @revision() and reply.starts_with("ERR overlap ")
+  }
+
+  draft.versions.push(next)
+  draft.edit_exons.push(exons)
+  self = draft
+  reply == @reply() and next.pieces.all(piece => {
+    exons.has(piece.id)
+      or (@phase(next, piece) == @phase(now, piece)
+        and coding_part(next, piece) == coding_part(now, piece))
+  })
 }
 
 // Returns none if the proposal names an exon that the version doesn't have.
@@ -163,7 +236,11 @@ fn Reference.phase(self, version: Version, piece: Piece) -> Int {
 }
 
 fn coding_bases(version: Version) -> List<Int> {
-  version.pieces.flat_map(bases).filter(base => is_between(base, version.start, version.stop))
+  version.pieces.flat_map(piece => coding_part(version, piece))
+}
+
+fn coding_part(version: Version, piece: Piece) -> List<Int> {
+  bases(piece).filter(base => is_between(base, version.start, version.stop))
 }
 
 fn bases(piece: Piece) -> List<Int> {
@@ -177,7 +254,23 @@ pub fn Proposal.draw(base: Int, seen: Version) -> Proposal {
   Proposal { base, changes: List.filled_by(sim.one_of([1, 1, 1, 2, 3]), _ => draw_change(seen)) }
 }
 
-// The same, for the model in a reply.
+// An edit that shrinks an exon, or two that it merges, and puts that anywhere between its
+// neighbors. Those leave room for others to move into, and be in the way of an undo.
+pub fn Proposal.draw_jump(base: Int, seen: Version) -> Proposal {
+  pieces = seen.pieces
+  at = Sim.below(pieces.size)
+  end = if at + 1 < pieces.size and Sim.below(4) == 0 { at + 1 } else { at }
+  from = (pieces.get(at - 1)?.high else 0) + 1
+  to = (pieces.get(end + 1)?.low else gene_size + 1) - 1
+  size = (pieces[at..end + 1].flat_map(bases).size - 1) % 3 + 1
+  low = from + Sim.below(to - from + 2 - size)
+
+  var changes: List<Change> = [:move(pieces[at].id, low, low + size - 1)]
+  if end > at { changes.insert(0, :merge(pieces[at].id, pieces[end].id)) }
+  Proposal { base, changes }
+}
+
+// The same as `draw`, for the model in a reply.
 pub fn Proposal.draw_from(reply: Str) -> Proposal {
   words = reply.words().list()
   pieces = words[8..].map(word => {

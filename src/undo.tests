@@ -1,5 +1,7 @@
+import sim
 import ./genome { Genome }
 import ./helpers { abc_requests, ask, genome_after }
+import ./reference { Proposal, Reference, verdict_of }
 
 // Returns the new revision, start, stop and exons, or else the refusal, which must change nothing.
 fn revise(edit genome: Genome, line: Str) -> Text {
@@ -125,4 +127,38 @@ test ask_abc {
   "UNDO abc 2-"    => "ERR syntax"
   "UNDO abc 2-3-3" => "ERR syntax"
   "UNDO abc"       => "ERR syntax"
+}
+
+type Turn = revise | jump | undo
+type Staleness = Int where 0 <= it <= 4
+
+test "a series of edits and undos gets the same answers as from the plain version" (
+  is_forward: Bool,
+  series: [(Turn, Staleness); 60],
+) {
+  var plain = Reference.new(if is_forward { "+" } else { "-" }), genome = Genome.new()
+  expect ask(edit genome, plain.create_line()) == plain.reply()
+
+  for (turn, staleness) in series {
+    base = max(plain.revision() - staleness, 1)
+    if turn is :undo {
+      first = max(base - sim.one_of([0, 0, 0, 1, 2, 7]), 1)
+      reply = ask(edit genome, "UNDO abc {first}-{base}")
+      expect plain.judge_undo(first, base, reply)
+    } else {
+      seen = plain.versions[base - 1]
+      proposal = if turn is :jump {
+        Proposal.draw_jump(base, seen)
+      } else {
+        Proposal.draw(base, seen)
+      }
+
+      expect verdict_of(ask(edit genome, proposal.line())) == plain.judge(proposal)
+    }
+  }
+
+  for revision in 1..=plain.revision() {
+    expect ask(edit genome, "GET abc {revision}") == plain.reply_at(revision)
+    expect ask(edit genome, "HISTORY abc {revision}") == plain.history(revision)
+  }
 }
