@@ -3,7 +3,7 @@ import concurrency_check
 import sim
 import tasks
 import server/scenarios {
-  checkpoint, close, power_loss, send_sigterm, set_disk_fault, start, wait, write_bytes,
+  checkpoint, close, kill, power_loss, send_sigterm, set_disk_fault, start, wait, write_bytes,
   write_bytes_until,
 }
 import ./reference { Proposal, Reference, verdict_of }
@@ -89,6 +89,45 @@ test "a stale edit still conflicts after a restart" with scenarios {
   })
 }
 
+test "an undo is told to the other clients, and isn't applied again after a crash" with scenarios {
+  with_server(() => {
+    _ = send("ann", create_abc + "EDIT abc 1 split 2 311-340\n")
+    _ = send("bo", "GET abc\n")
+    undone = new_abc.replace("abc 1", "abc 3")
+    expect send("ann", "UNDO abc 2\n") == undone
+    expect send("ann", "GET abc 1\nHISTORY abc\n") == new_abc + "OK 2 2:2,4 3:2,4\n"
+    expect receive("bo") == "CHANGED abc 3 chr1\n"
+
+    power_loss()
+    start([])
+    expect send("cy", "UNDO abc 2\n") == "ERR conflict exon 2 was edited in revision 3\n"
+    expect send("cy", "GET abc\n") == undone
+  })
+}
+
+test "the past reads the same after a crash, and after a clean stop" with scenarios {
+  with_server(() => {
+    second = send("ann", create_abc + "EDIT abc 1 split 2 311-340\n").strip_prefix(new_abc)
+    _ = send("ann", "UNDO abc 2\n")
+    _ = send("ann", "CREATE rev chr1 - 1-1000 560 151 101-200 301-400 501-600\n")
+    _ = send(
+      "ann",
+      "EDIT rev 1 move 2 361-400\nEDIT rev 2 move 1 101-320\nUNDO rev 3\nUNDO rev 2\n",
+    )
+    answers = send_many("ann", 145, at => "EDIT rev {at + 5} move 3 501-600")
+    entries = List.filled_by(145, at => "{at + 6}:3")
+
+    for name in ["after-crash", "after-stop"] {
+      if name == "after-crash" { kill() } else { send_sigterm() }
+      start([])
+      expect send(name, "GET abc 2\n") == second
+      expect send(name, "HISTORY rev\n") == "OK 100 2:2 3:1 4:1 5:2 {entries[..96].join(" ")}\n"
+      expect send(name, "HISTORY rev 101\n") == "OK 49 {entries[96..].join(" ")}\n"
+      expect send_many(name, 145, at => "GET rev {at + 6}") == answers
+    }
+  })
+}
+
 test "on a full disk an edit is refused, and nobody is told of it" with scenarios {
   with_server(() => {
     _ = send("ann", create_abc)
@@ -96,6 +135,7 @@ test "on a full disk an edit is refused, and nobody is told of it" with scenario
     set_disk_fault(:full)
     expect write_bytes("ann", "EDIT abc 1 move 1 99-200\n", 1m).bytes() == "ERR unavailable\n"
     expect send("bo", "GET abc\n") == new_abc
+    expect send("bo", "HISTORY abc\n") == "OK 0\n"
 
     set_disk_fault(:ok)
     wait(10s)
@@ -309,27 +349,50 @@ fn reply_in(text: Str) -> Text? {
 
 fn is_notice(line: Str) -> Bool { line.starts_with("CHANGED ") }
 
-type Action = get | propose(Proposal)
+type Action = get | get_at(Int) | history | propose(Proposal) | undo(Int, Int)
 
-// Each curator reads the model or edits it, basing each edit on the last model that it was sent.
+fn Action.draw(seen: Str) -> Action {
+  revision = revision_in(seen)
+  match Sim.below(10) {
+    0 | 1 => :get
+    2 => if Sim.below(2) == 0 { :history } else { :get_at(1 + Sim.below(revision)) }
+    3 | 4 if revision > 1 => {
+      last = revision - Sim.below(revision - 1)
+      :undo(last - Sim.below(last - 1), last)
+    }
+    else => :propose(Proposal.draw_from(seen))
+  }
+}
+
+fn Action.line(self) -> Text {
+  match self {
+    :get => "GET abc"
+    :get_at(revision) => "GET abc {revision}"
+    :history => "HISTORY abc"
+    :propose(proposal) => proposal.line()
+    :undo(first, last) => "UNDO abc {first}-{last}"
+  }
+}
+
+// Each curator reads, edits or undoes, basing each edit on the last model that it was sent.
 // Returns its calls, and the revisions that it learned of by a notice or by making them.
 fn curate(name: Str, first_reply: Str) -> (List<concurrency_check.Call<Action, Text>>, List<Int>) {
   var calls = List<concurrency_check.Call<Action, Text>>(), heard = List<Int>()
   var seen = copy first_reply
-  for _ in 0..5 {
-    action: Action = if Sim.below(4) == 0 { :get } else { :propose(Proposal.draw_from(seen)) }
+  for _ in 0..6 {
+    action = Action.draw(seen)
     call = concurrency_check.call(
       action,
       concurrency_check.Timing { gaps: [0s, 0s, 5ms] },
-      step => {
-        exchange(name, if step is :propose(proposal) { proposal.line() } else { "GET abc" })
-      },
+      step => exchange(name, step.line()),
     )
 
     for line in (call.result else "").lines() {
-      is_model = line.starts_with("OK ")
+      is_model = line.starts_with("OK abc ")
       if is_model { seen = line }
-      if is_notice(line) or (is_model and action is :propose(_)) { heard.push(revision_in(line)) }
+      if is_notice(line) or (is_model and action is :propose(_) | :undo(_, _)) {
+        heard.push(revision_in(line))
+      }
     }
 
     calls.push(call)
@@ -359,7 +422,10 @@ test "concurrent curators' replies match some serial order, and each hears of ev
       reply = reply_in(call.result else "") else return false
       match call.request {
         :get => reply == plain.reply()
+        :get_at(revision) => revision <= plain.revision() and reply == plain.reply_at(revision)
+        :history => reply == plain.history(1)
         :propose(proposal) => verdict_of(reply) == plain.judge(proposal)
+        :undo(from, to) => plain.judge_undo(from, to, reply)
       }
     })
 
@@ -408,6 +474,26 @@ test "whatever fails, what was confirmed is kept, and a retry isn't applied twic
 
     expect send("reader", "GET abc\n")
       == "OK abc 3 chr1 + 1-1000 151 560 1:101-110:0 4:121-200:0 2:301-400:2 3:501-700:0\n"
+  })
+}
+
+test "whatever fails, an undo that's sent twice is applied once, and the past is kept"
+    with scenarios {
+  with_server(() => {
+    merged = send("first", create_abc + "EDIT abc 1 merge 1 2; move 1 101-399\n")
+    arrived = simulate(() => tasks.map_index(2, i => exchange("curator-{i}", "UNDO abc 2")))
+
+    power_loss()
+    start([])
+    undone = "OK abc 3 chr1 + 1-1000 151 560 1:101-200:0 4:301-400:2 3:501-600:0\n"
+    confirmed = arrived.filter_map(reply_in).filter(reply => reply.starts_with("OK "))
+    if not confirmed.is_empty() {
+      expect confirmed == [undone.trim()] and send("reader", "GET abc\n") == undone
+    }
+
+    _ = exchange("reader", "UNDO abc 2")
+    expect send("reader", "GET abc 1\nGET abc 2\nGET abc\n") == merged + undone
+    expect send("reader", "HISTORY abc\n") == "OK 2 2:1,2 3:1,4\n"
   })
 }
 
