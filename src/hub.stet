@@ -83,7 +83,7 @@ fn Hub.answer_requests(edit self) {
   outcomes = tasks.uncanceled(batch_timeout, () => state_machine.call_all(Engine, batch))
   for index, reply in outcomes {
     sender = senders.get(index) else panic("the engine gives one reply for each request")
-    @send(sender, replies.text(reply))
+    @send_reply(sender, replies.text(reply))
     if reply is :answered(model) { @tell_others(sender, replies.notice(model)) }
   }
 
@@ -100,12 +100,17 @@ fn Hub.tell_others(edit self, sender: ClientId, notice: Str) {
   }
 }
 
+// A send of any length is taken if nothing is waiting. So a long line's ending is sent separately,
+// which shows that the client is behind before it's sent another.
+fn Hub.send_reply(edit self, id: ClientId, line: Str) {
+  if line.size <= unsent_bytes_to_pause { return @send(id, line) }
+
+  @send(id, line.trim_suffix("\n"))
+  @send(id, "\n")
+}
+
 fn Hub.send(edit self, id: ClientId, line: Str) {
-  if @sockets.send(id, line) is not :full {
-    // A line of any length is taken if nothing is waiting, and only the next send gets the :full.
-    if line.size > unsent_bytes_to_pause { @send(id, "") }
-    return
-  }
+  if @sockets.send(id, line) is not :full { return }
 
   // Because of that :full, a :writable event will say when the client has caught up.
   edit client = @clients.get(id) else panic("an open socket has a client")

@@ -256,6 +256,22 @@ test "a client can ask for many long histories at once, and isn't disconnected" 
   })
 }
 
+test "a history of over a megabyte holds up its client's next request" with scenarios {
+  set_time_limit(120s)
+  with_server(() => {
+    exons = List.filled_by(1000, at => "{3 * at + 1}-{3 * at + 3}").join(" ")
+    merges = List.filled_by(999, at => "merge 1 {at + 2}").join(";")
+    _ = send("ann", "CREATE big chr1 + 1-3000 1 3 {exons}\nEDIT big 1 {merges}\n")
+    _ = send_many("ann", 110, at => "UNDO big 2-{at + 2}")
+
+    set_disk_fault(:slow(2s))
+    expect send("bo", create_abc + "HISTORY big 11\n".repeat(2) + "GET abc\n") == ""
+    set_disk_fault(:ok)
+    wait(5s)
+    expect catch_up_bo().count(line => line.size > 1_150_000) == 2
+  })
+}
+
 // ## Clients that fall behind
 
 // Has bo ask for far more than its socket holds, and read none of it.
