@@ -9,7 +9,7 @@ import tasks
 const max_line_bytes = 64 << 10
 const far = 999_999_000_000  // Positions up here have the most digits.
 
-type Client { socket: net.Conn, lines: LineReader = LineReader.new(1 << 20) }
+type Client { socket: net.Conn, lines: LineReader = LineReader.new(2 << 20) }
 
 fn Client.new(port: net.Port) -> Client { Client { socket: net.connect("127.0.0.1", port) } }
 
@@ -77,6 +77,29 @@ fn try_many_curators(port: net.Port) {
   if revisions.sorted() != List.filled_by(250, at => at + 3) { panic("wrong revisions") }
 }
 
+// Each of these undos removes 999 exons and brings back as many, so they make the longest history.
+fn try_largest_history(port: net.Port) {
+  var client = Client.new(port)
+  exons = List.filled_by(1000, at => big_exon(at + 1, 0)).join(" ")
+  first = client.ask("CREATE long chr2 + 1-1000000000000 {far + 100} {far + 102} {exons}")
+  merges = List.filled_by(999, at => "merge 1 {at + 2}").join(";")
+  check_start(client.ask("EDIT long 1 {merges}"), "OK long 2 ")
+  check_start(client.ask("UNDO long 2"), "OK long 3 ")
+  for last in 3..=110 {
+    check_start(client.ask("UNDO long 2-{last}"), "OK long {last + 1} ")
+  }
+
+  history = client.ask("HISTORY long 11")
+  check_start(history, "OK 100 12:1,8993,8994,")
+  if history.count(",") != 100 * 1998 { panic("the history left out some exons") }
+
+  // Two of these replies are more than may wait for a client.
+  client.socket.add("HISTORY long 11\n".repeat(20) + "GET long 1\n")
+  _ = tasks.sleep(1s)
+  for _ in 0..20 { check_start(client.reply(), history) }
+  check_start(client.reply(), first)
+}
+
 // A client that never reads is disconnected, and what it did get has no gaps.
 fn try_stalled_listener(port: net.Port) {
   name = "n".repeat(64)
@@ -117,6 +140,7 @@ fn main() {
   first_run = start_server(port)
   try_largest_requests(port)
   try_many_curators(port)
+  try_largest_history(port)
   try_stalled_listener(port)
   try_half_close(port)
 
@@ -124,5 +148,11 @@ fn main() {
   second_run = start_server(port)
   var client = Client.new(port)
   check_start(client.ask("LIST chr1"), "OK 2 big 252 small 1")
+  check_start(client.ask("UNDO big 3-252"), "OK big 253 ")
+  for revision in [1, 253] {
+    exon = client.ask("GET big {revision}").words().get(8) else panic("it has 1,000 exons")
+    check_start(exon, "1:{big_exon(1, 0)}:0")
+  }
+
   if exec.stop(second_run, :term, 10s) is not :exited(0) { panic("the server didn't stop cleanly") }
 }
