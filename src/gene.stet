@@ -7,6 +7,7 @@ import ./refusal { Refusal }
 import ./rules
 import ./steps { Steps }
 import ./undo { Undo }
+import ./undo_rules
 
 // The name of a gene or a chromosome.
 pub type Name = Text where 1 <= it.size <= 64 and it.bytes.all(byte => byte is '!'..='~')
@@ -101,11 +102,15 @@ pub fn Gene.apply(edit self, base: Revision, steps: Steps) {
 
 // Takes back some of this gene's revisions, as an edit that's based on the last of them.
 pub fn Gene.undo(edit self, undo: Undo) {
-  undo.check_conflicts(@layout)
-  undo.check_room(@layout)
+  claim if succeeds { undo_rules.is_outcome(old self, undo, self) }
+  claim if fails refusal { undo_rules.is_reason(refusal, old self, undo) }
+  claim if fails { identical(self, old self) }
+
+  undo.check_conflicts(self)
+  undo.check_room(self)
 
   revision = next_revision(@revision)
-  var draft = undo.draft(@layout, revision)
+  var draft = undo.draft(self, revision)
   draft.check_shape()
   draft.set_phases(revision)
   @layout = draft

@@ -188,6 +188,21 @@ spec fn ends_mid_codon(draft: Layout, exon: Exon) -> Bool {
 
 // ## Lemmas
 
+pub proof fn exons_are_apart(layout: Layout) {
+  require is_well_shaped(layout), has_distinct_ids(layout)
+  claim every at, exon in layout.exons {
+    every lower in 0..at { layout.exons[lower].span.high < exon.span.low }
+  }
+
+  claim every one in layout.exons {
+    every other in layout.exons {
+      one == other
+        or (one.id != other.id
+          and (one.span.high < other.span.low or other.span.high < one.span.low))
+    }
+  }
+}
+
 pub proof fn phases_dont_affect_lengths(one: Layout, other: Layout) {
   require other == Layout { ..one, exons: other.exons } and have_same_spans(one.exons, other.exons)
   claim coding_length(one, one.exons) == coding_length(other, other.exons)

@@ -3,6 +3,8 @@
 import ./gene { Gene }
 import ./layout { Exon, ExonId, Layout, Revision }
 import ./refusal { Refusal }
+import ./rules
+import ./undo_rules
 
 pub data Undo {
   before: Gene,  // just before the first of the revisions
@@ -18,54 +20,118 @@ fn Undo.takes_back(self, exon: Exon) -> Bool {
 fn Undo.restores(self, exon: Exon) -> Bool { not @after.layout.exons.has(exon) }
 
 // Refuses the undo if one of its exons has been touched or removed since.
-pub fn Undo.check_conflicts(self, latest: Layout) {
+pub fn Undo.check_conflicts(self, latest: Gene) {
+  claim succeeds == undo_rules.is_free_of_conflicts(latest, self)
+  claim if fails refusal { undo_rules.is_conflict(refusal, latest, self) }
+
   for exon in @after.layout.exons {
     if not @takes_back(exon) { continue }
-    now = latest.exons.first_where(other => other.id == exon.id)
+    now = latest.layout.exons.first_where(other => other.id == exon.id)
       else fail Refusal.merged_away(exon.id)
 
     if now != exon { fail Refusal.conflict(now.id, now.edited_at) }
   }
 }
 
-// Refuses the undo if an exon would go back onto or past one that stays. It would if the nearest
-// exon on one side of that is being restored, in place of the nearest on the other side.
-pub fn Undo.check_room(self, latest: Layout) {
-  earlier = @before.layout.exons
-  later = @after.layout.exons
-  for stays in latest.exons {
+// Refuses the undo if an exon would go back onto or past one that stays.
+pub fn Undo.check_room(self, latest: Gene) {
+  proved require undo_rules.is_free_of_conflicts(latest, self)
+  claim succeeds == undo_rules.has_room(latest, self)
+  claim if fails refusal { undo_rules.is_obstacle(refusal, latest, self) }
+
+  proof rules.exons_are_apart(latest.layout)
+  for at, stays in latest.layout.exons {
+    invariant every exon in latest.layout.exons[..at] {
+      undo_rules.is_taken_back(self, exon) or undo_rules.is_clear(exon, self)
+    }
+
     if @takes_back(stays) { continue }
-
-    if earlier.last_where(exon => exon.span.low <= stays.span.high) is some(to)
-        and later.first_where(exon => exon.span.low > stays.span.high) is some(from)
-        and @restores(to)
-        and @takes_back(from) {
-      fail Refusal.overlap(stays.id, to.id)
-    }
-
-    if earlier.first_where(exon => exon.span.high >= stays.span.low) is some(to)
-        and later.last_where(exon => exon.span.high < stays.span.low) is some(from)
-        and @restores(to)
-        and @takes_back(from) {
-      fail Refusal.overlap(to.id, stays.id)
-    }
+    if @going_down_to(stays) is some(to) { fail Refusal.overlap(stays.id, to.id) }
+    if @going_up_to(stays) is some(to) { fail Refusal.overlap(to.id, stays.id) }
   }
 }
 
+// An exon that would go back from above `stays` to it or below it. If there's any, the nearest
+// exons on each side are such a pair.
+fn Undo.going_down_to(self, stays: Exon) -> Exon? {
+  claim if result is some(to) { undo_rules.blocks(stays, self, to) }
+  claim if result is none {
+    every to in @before.layout.exons {
+      every from in @after.layout.exons {
+        from.span.low <= stays.span.high or not undo_rules.is_in_the_way(stays, self, from, to)
+      }
+    }
+  }
+
+  proof rules.exons_are_apart(@before.layout)
+  proof rules.exons_are_apart(@after.layout)
+  to = try @before.layout.exons.last_where(exon => exon.span.low <= stays.span.high)
+  from = try @after.layout.exons.first_where(exon => exon.span.low > stays.span.high)
+  prove every exon in @before.layout.exons {
+    exon.span.low > stays.span.high or exon.span.low <= to.span.low
+  }
+
+  prove every exon in @after.layout.exons {
+    exon.span.low <= stays.span.high or exon.span.low >= from.span.low
+  }
+
+  if @restores(to) and @takes_back(from) { to } else { none }
+}
+
+// The same, from below.
+fn Undo.going_up_to(self, stays: Exon) -> Exon? {
+  claim if result is some(to) { undo_rules.blocks(stays, self, to) }
+  claim if result is none {
+    every to in @before.layout.exons {
+      every from in @after.layout.exons {
+        from.span.high >= stays.span.low or not undo_rules.is_in_the_way(stays, self, from, to)
+      }
+    }
+  }
+
+  proof rules.exons_are_apart(@before.layout)
+  proof rules.exons_are_apart(@after.layout)
+  to = try @before.layout.exons.first_where(exon => exon.span.high >= stays.span.low)
+  from = try @after.layout.exons.last_where(exon => exon.span.high < stays.span.low)
+  prove every exon in @before.layout.exons {
+    exon.span.high < stays.span.low or exon.span.high >= to.span.high
+  }
+
+  prove every exon in @after.layout.exons {
+    exon.span.high >= stays.span.low or exon.span.high <= from.span.high
+  }
+
+  if @restores(to) and @takes_back(from) { to } else { none }
+}
+
 // The layout that the undo asks for, with its exons marked with `revision`.
-pub fn Undo.draft(self, latest: Layout, revision: Revision) -> Layout {
+pub fn Undo.draft(self, latest: Gene, revision: Revision) -> Layout {
+  proved require undo_rules.is_free_of_conflicts(latest, self), revision == latest.revision + 1
+  claim undo_rules.is_undone(result, latest, self)
+
   earlier = @before.layout
   later = @after.layout
-  var draft = latest
+  proof rules.exons_are_apart(earlier)
+  proof rules.exons_are_apart(latest.layout)
+  var draft = latest.layout
   draft.exons.retain(exon => not @takes_back(exon))
 
-  for exon in earlier.exons {
+  for at, exon in earlier.exons {
+    invariant draft == Layout { ..latest.layout, exons: draft.exons, ids_used: draft.ids_used }
+    invariant draft.ids_used == latest.layout.ids_used + undo_rules.removed_among(self, at)
+    invariant undo_rules.has_undone_exons(draft.exons, latest, self, at)
+    invariant rules.has_distinct_ids(draft)
+
     if not @restores(exon) { continue }
 
     var id = exon.id
     if not later.exons.any(other => other.id == id) {
       draft.ids_used += 1
       id = ExonId(draft.ids_used)
+    }
+
+    prove every other in draft.exons { other.id != id } by {
+      prove not undo_rules.stays(other, latest, self) or other.id != id
     }
 
     draft.exons.push(Exon { ..exon, id, edited_at: revision })

@@ -1,0 +1,158 @@
+// The rules for an undo, in the terms that claims use. Nothing here calls the code that it judges.
+import ./coordinates { Span }
+import ./gene { Gene }
+import ./layout { Exon, Layout }
+import ./refusal { Refusal }
+import ./rules { has_exon }
+import ./undo { Undo }
+
+// ## Which exons are an undo's
+// history.stet proves that these are the exons of the revisions that it names.
+
+// The revisions left the exon like this.
+pub spec fn is_taken_back(undo: Undo, exon: Exon) -> Bool {
+  undo.after.layout.exons.has(exon) and not undo.before.layout.exons.has(exon)
+}
+
+// The exon was like this until the revisions touched or removed it.
+pub spec fn is_restored(undo: Undo, exon: Exon) -> Bool {
+  undo.before.layout.exons.has(exon) and not undo.after.layout.exons.has(exon)
+}
+
+// ## What an undo asks for
+
+// How many of the earlier model's first `count` exons the revisions removed.
+pub spec fn removed_among(undo: Undo, count: Int) -> Int {
+  require 0 <= count <= undo.before.layout.exons.size
+
+  undo.before.layout.exons[..count].count(exon => not has_exon(undo.after.layout, exon.id))
+}
+
+// `exon` is the earlier model's exon at `at`, as the undo restores it. One that was removed gets
+// the next new id, from the lowest position up.
+pub spec fn is_restored_as(exon: Exon, latest: Gene, undo: Undo, at: Int) -> Bool {
+  require 0 <= at < undo.before.layout.exons.size
+
+  was = undo.before.layout.exons[at]
+  new_id = latest.layout.ids_used + removed_among(undo, at) + 1
+  is_restored(undo, was)
+    and exon.span == was.span
+    and exon.edited_at == latest.revision + 1
+    and Int(exon.id) == if has_exon(undo.after.layout, was.id) { Int(was.id) } else { new_id }
+}
+
+// `layout` has the exons that are restored, those that stay and no others, sorted. The start and
+// the stop go back if the revisions moved them. This leaves the restored exons' phases open.
+pub spec fn is_undone(layout: Layout, latest: Gene, undo: Undo) -> Bool {
+  now = latest.layout
+  earlier = undo.before.layout
+  later = undo.after.layout
+  layout.strand == now.strand
+    and layout.span == now.span
+    and layout.start == (if earlier.start != later.start { earlier.start } else { now.start })
+    and layout.stop == (if earlier.stop != later.stop { earlier.stop } else { now.stop })
+    and layout.ids_used == now.ids_used + removed_among(undo, earlier.exons.size)
+    and rules.has_distinct_ids(layout)
+    and is_sorted(layout.exons)
+    and has_undone_exons(layout.exons, latest, undo, earlier.exons.size)
+}
+
+// Only the first `count` of the earlier model's exons are considered for restoring.
+pub spec fn has_undone_exons(exons: [Exon], latest: Gene, undo: Undo, count: Int) -> Bool {
+  require 0 <= count <= undo.before.layout.exons.size
+
+  (every exon in latest.layout.exons { is_taken_back(undo, exon) or exons.has(exon) })
+    and (every at in 0..count {
+      not is_restored(undo, undo.before.layout.exons[at])
+        or any exon in exons { is_restored_as(exon, latest, undo, at) }
+    })
+    and every exon in exons {
+      stays(exon, latest, undo) or any at in 0..count { is_restored_as(exon, latest, undo, at) }
+    }
+}
+
+pub spec fn stays(exon: Exon, latest: Gene, undo: Undo) -> Bool {
+  latest.layout.exons.has(exon) and not is_taken_back(undo, exon)
+}
+
+spec fn is_sorted(exons: [Exon]) -> Bool {
+  every at in 1..exons.size { exons[at - 1].span.low <= exons[at].span.low }
+}
+
+// ## Whether it's accepted
+
+// Each exon that it takes back is still as the last of the revisions left it.
+pub spec fn is_free_of_conflicts(latest: Gene, undo: Undo) -> Bool {
+  every exon in undo.after.layout.exons {
+    not is_taken_back(undo, exon) or latest.layout.exons.has(exon)
+  }
+}
+
+// No exon would go back onto or past one that stays.
+pub spec fn has_room(latest: Gene, undo: Undo) -> Bool {
+  every exon in latest.layout.exons { is_taken_back(undo, exon) or is_clear(exon, undo) }
+}
+
+pub spec fn is_clear(exon: Exon, undo: Undo) -> Bool {
+  every to in undo.before.layout.exons { not blocks(exon, undo, to) }
+}
+
+pub spec fn blocks(exon: Exon, undo: Undo, to: Exon) -> Bool {
+  any from in undo.after.layout.exons { is_in_the_way(exon, undo, from, to) }
+}
+
+// `to` is restored in place of `from`, since no exon that the revisions left alone is between them,
+// and `exon` is somewhere from one to the other.
+pub spec fn is_in_the_way(exon: Exon, undo: Undo, from: Exon, to: Exon) -> Bool {
+  is_taken_back(undo, from)
+    and is_restored(undo, to)
+    and reaches(exon.span, from.span, to.span)
+    and every other in undo.before.layout.exons {
+      is_restored(undo, other) or not reaches(other.span, from.span, to.span)
+    }
+}
+
+pub spec fn reaches(span: Span, one: Span, other: Span) -> Bool {
+  span.high >= min(one.low, other.low) and span.low <= max(one.high, other.high)
+}
+
+// All that's true of an undo that's accepted.
+pub spec fn is_outcome(latest: Gene, undo: Undo, after: Gene) -> Bool {
+  after.revision == latest.revision + 1
+    and after.chromosome == latest.chromosome
+    and is_free_of_conflicts(latest, undo)
+    and has_room(latest, undo)
+    and is_undone(after.layout, latest, undo)
+}
+
+// What the refusal says is true. An undo that has several faults may be refused for any of them.
+pub spec fn is_reason(refusal: Refusal, latest: Gene, undo: Undo) -> Bool {
+  match refusal {
+    :conflict(_, _) | :merged_away(_) => is_conflict(refusal, latest, undo)
+    else => is_obstacle(refusal, latest, undo)
+      or (is_free_of_conflicts(latest, undo) and any draft: Layout {
+        is_undone(draft, latest, undo) and rules.is_flaw(refusal, draft, latest.revision + 1)
+      })
+  }
+}
+
+pub spec fn is_conflict(refusal: Refusal, latest: Gene, undo: Undo) -> Bool {
+  any exon in undo.after.layout.exons {
+    is_taken_back(undo, exon) and match refusal {
+      :merged_away(id) => id == exon.id and not has_exon(latest.layout, id)
+      :conflict(id, revision) => id == exon.id and any now in latest.layout.exons {
+        now.id == id and now != exon and now.edited_at == revision
+      }
+      else => false
+    }
+  }
+}
+
+pub spec fn is_obstacle(refusal: Refusal, latest: Gene, undo: Undo) -> Bool {
+  refusal is :overlap(one, other) and any exon in latest.layout.exons {
+    not is_taken_back(undo, exon) and any to in undo.before.layout.exons {
+      ((one, other) == (exon.id, to.id) or (one, other) == (to.id, exon.id))
+        and blocks(exon, undo, to)
+    }
+  }
+}
