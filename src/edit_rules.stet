@@ -129,6 +129,7 @@ pub spec fn does_no_harm(before: Gene, base: Revision, steps: [Step], after: Gen
     and spares_start_and_stop(before.layout, steps, after.layout)
     and spares_unseen_work(before.layout, base, after.layout)
     and marks_its_exons(before.layout, steps, after.layout, after.revision)
+    and any exon in after.layout.exons { exon.edited_at == after.revision }
 }
 
 // No edit can make room for an exon by widening the gene.

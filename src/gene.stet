@@ -82,12 +82,14 @@ pub fn Gene.apply(edit self, base: Revision, steps: Steps) {
 
   revision = next_revision(@revision)
   var draft = @draft_for(base, steps)
+  prove any exon in @layout.exons { edit_rules.touches(steps[0], exon, @layout) }
   for done, step in steps {
     invariant draft == after_steps(marked(self, steps), steps[..done])
     invariant edit_rules.spares_untouched_exons(@layout, steps, draft)
     invariant edit_rules.marks_its_exons(@layout, steps, draft, revision)
     invariant rules.has_distinct_ids(draft) and rules.reuses_no_id(@layout, draft)
     invariant edit_rules.spares_start_and_stop(@layout, steps, draft)
+    invariant any exon in draft.exons { exon.edited_at == revision }
 
     proof edit_rules.first_failure_is_final(marked(self, steps), steps, done + 1)
     step.apply(edit draft)

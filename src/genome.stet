@@ -6,9 +6,11 @@ import ./edit_rules
 import ./gene { Gene, Name, Outline }
 import ./layout { Revision, Revisions }
 import ./past { Entry, Past }
+import ./past_rules
 import ./refusal { Refusal }
 import ./rules
 import ./steps { Steps }
+import ./undo_rules
 
 const max_listed = 500
 const no_past = Past.new()
@@ -62,6 +64,11 @@ spec fn Genome.names_on(self, chromosome: Name) -> [Name] {
   if @names_by_chromosome.get(chromosome) is some(names) { names } else { [] }
 }
 
+// These are the gene's models as they were answered, from the oldest that's kept up to the latest.
+spec fn Genome.remembers(self, name: Name, models: [Gene]) -> Bool {
+  @genes.get(name) is some(latest) and @past_of(name).keeps(models, latest)
+}
+
 pub fn Genome.execute(edit self, command: Command) -> Model fails Refusal {
   claim if fails { identical(self, old self) }
 
@@ -98,6 +105,34 @@ pub fn Genome.execute(edit self, command: Command) -> Model fails Refusal {
           and edit_rules.does_no_harm(was, base, steps, result.gene)
       })
       and (if fails refusal { edit_rules.is_reason(refusal, was, base, steps) })
+  }
+
+  // An UNDO is judged by the models on each side of the revisions that it names.
+  claim if command is :undo(name, _) and not (old @genes).has(name) { fails :no_gene }
+  claim every models: List<Gene> {
+    if command is :undo(name, range) and (old self).remembers(name, models) {
+      if past_rules.can_be_undone(models, range) {
+        was = models[models.size - 1]
+        undo = past_rules.undo_of(models, range)
+        (if succeeds {
+          result.name == name and undo_rules.is_outcome(was, undo, result.gene)
+        }) and (if fails refusal { undo_rules.is_reason(refusal, was, undo) })
+      } else {
+        fails refusal and past_rules.is_range_flaw(refusal, models, range)
+      }
+    }
+  }
+
+  // The past never changes. An answer is added to its gene's models, and that's all.
+  claim if succeeds and command is :create(name, _) { @remembers(name, [result.gene]) }
+  claim every name: Name, models: List<Gene> {
+    if (old self).remembers(name, models) {
+      if succeeds and result.name == name {
+        @remembers(name, models + [result.gene])
+      } else {
+        @remembers(name, models)
+      }
+    }
   }
 
   // A new gene goes at the end of its chromosome's listing, and nothing else changes a listing.
@@ -145,6 +180,31 @@ pub fn Genome.look_up(self, query: Query) -> Found {
     }
   }
 
+  claim if query is :get_at(name, _) | :history(name, _) and not @genes.has(name) {
+    result is :refused(:no_gene)
+  }
+
+  claim every models: List<Gene> {
+    if query is :get_at(name, revision) and @remembers(name, models) {
+      if past_rules.is_kept(models, revision) {
+        result == :model(Model { name, gene: past_rules.model_at(models, revision) })
+      } else {
+        result is :refused(refusal) and past_rules.is_reason(refusal, models, revision)
+      }
+    }
+  }
+
+  claim every models: List<Gene> {
+    if query is :history(name, after) and @remembers(name, models) {
+      from = after else models[0].revision
+      if past_rules.is_kept(models, from) {
+        result is :history(page) and past_rules.is_page(page, models, from)
+      } else {
+        result is :refused(refusal) and past_rules.is_reason(refusal, models, from)
+      }
+    }
+  }
+
   claim if query is :list(chromosome, skip) {
     names = @names_on(chromosome)
     result is :revisions(page)
@@ -177,3 +237,9 @@ fn Genome.gene_at(self, name: Name, revision: Revision) -> Gene {
 }
 
 fn Genome.past_of(self, name: Name) -> read Past { @pasts.get(name) else no_past }
+
+// A gene that was saved with no history starts one at the revision that it has.
+pub proof fn history_starts_at_the_latest(genome: Genome, name: Name) {
+  require genome.pasts.is_empty()
+  claim if genome.genes.get(name) is some(gene) { genome.remembers(name, [gene]) }
+}

@@ -4,7 +4,9 @@ import bytes { Bytes }
 import ./coordinates { Position }
 import ./gene { Gene, SavedGene }
 import ./layout { Exon, ExonId, Layout, Revision, Revisions }
+import ./past_rules
 import ./refusal { Refusal }
+import ./rules
 import ./undo { Undo }
 
 // This often, a revision is kept whole, so that no read has to go back through more changes.
@@ -34,28 +36,72 @@ pub fn Past.new() -> Past { Past {} }
 
 pub fn Past.size(self) -> Size { @changes.size }
 
-// Keeps `before`, which an accepted edit has turned into `after`.
-pub fn Past.record(edit self, before: Gene, after: Gene) {
-  Layout { start, stop, ids_used, exons, .. } = before.layout
-  untouched = after.layout.exons.filter(exon => exon.edited_at != after.revision)
-  is_whole = after.revision % whole_interval == 0
-  @changes.push(Change {
-    start,
-    stop,
-    ids_used,
-    exons: missing_from(untouched, exons),
-    untouched: if is_whole { untouched } else { none },
-  })
+// These are the models that were recorded, from the oldest that's kept up to the latest.
+pub spec fn Past.keeps(self, models: [Gene], latest: Gene) -> Bool {
+  models.size == @changes.size + 1
+    and models[@changes.size] == latest
+    and (every at, model in models {
+      model.revision == latest.revision - (@changes.size - at) and rules.is_same_gene(model, latest)
+    })
+    and every at, change in @changes { change.is_between(models[at], models[at + 1]) }
 }
 
-// The exons of `all` that aren't in `part`. Both are sorted.
-fn missing_from(part: [Exon], all: [Exon]) -> List<Exon> {
-  var missing = List<Exon>(), next = 0
-  for exon in all {
-    if part.get(next) == exon { next += 1 } else { missing.push(exon) }
+spec fn Change.is_between(self, before: Gene, after: Gene) -> Bool {
+  Layout { start, stop, ids_used, exons, .. } = before.layout
+  (@start, @stop, @ids_used) == (start, stop, ids_used)
+    and rules.follows(before, after)
+    and @exons == exons.filter(exon => not after.layout.exons.has(exon))
+    and (@untouched is none or @untouched == untouched_in(after))
+}
+
+spec fn untouched_in(gene: Gene) -> [Exon] {
+  gene.layout.exons.filter(exon => exon.edited_at != gene.revision)
+}
+
+// Keeps `before`, which an accepted edit has turned into `after`.
+pub fn Past.record(edit self, before: Gene, after: Gene) {
+  proved require rules.follows(before, after)
+  claim @size() == old @size() + 1
+  claim every models: List<Gene> {
+    if (old self).keeps(models, before) { @keeps(models + [after], after) }
   }
 
-  missing
+  Layout { start, stop, ids_used, .. } = before.layout
+  var change = Change { start, stop, ids_used, exons: replaced_exons(before, after) }
+  if after.revision % whole_interval == 0 {
+    change.untouched = after.layout.exons.filter(exon => exon.edited_at != after.revision)
+  }
+
+  prove change.is_between(before, after)
+  @changes.push(change)
+}
+
+// This takes one pass over both models, since every edit waits for it.
+fn replaced_exons(before: Gene, after: Gene) -> List<Exon> {
+  claim result == before.layout.exons.filter(exon => not after.layout.exons.has(exon))
+
+  proof rules.exons_are_apart(before.layout)
+  proof rules.exons_are_apart(after.layout)
+  earlier = before.layout.exons
+  later = after.layout.exons
+  var replaced = List<Exon>(), next = 0
+  for at, exon in earlier {
+    invariant replaced == earlier[..at].filter(each => not later.has(each))
+    invariant 0 <= next <= later.size
+    invariant at == earlier.size or next == 0 or later[next - 1].span.low < earlier[at].span.low
+
+    while next < later.size and later[next].span.low < exon.span.low {
+      invariant 0 <= next <= later.size
+      invariant next == 0 or later[next - 1].span.low < exon.span.low
+
+      next += 1
+    }
+
+    prove later.has(exon) == (later.get(next) == exon)
+    if later.get(next) != exon { replaced.push(exon) }
+  }
+
+  replaced
 }
 
 // How many of the changes had been made by `revision`.
@@ -66,50 +112,198 @@ fn Past.count_at(self, latest: Gene, revision: Revision) -> Size {
 
 // The first revisions that follow `after`, or else the oldest one that's kept.
 pub fn Past.entries(self, latest: Gene, after: Revision?) -> List<Entry> {
+  claim every models: List<Gene> {
+    if @keeps(models, latest) {
+      from = after else models[0].revision
+      succeeds == past_rules.is_kept(models, from)
+        and (if succeeds { past_rules.is_page(result, models, from) })
+        and (if fails refusal { past_rules.is_reason(refusal, models, from) })
+    }
+  }
+
   skip = if after is some(revision) { @count_at(latest, revision) } else { 0 }
-  List.filled_by(min(@changes.size - skip, max_listed), at => @entry(latest, skip + at))
+  var page = List<Entry>()
+  for at in skip..min(skip + max_listed, @changes.size) {
+    invariant page.size == at - skip
+    invariant every models: List<Gene> {
+      if @keeps(models, latest) {
+        every row, entry in page {
+          past_rules.is_entry(entry, models[skip + row], models[skip + row + 1])
+        }
+      }
+    }
+
+    page.push(@entry(latest, at))
+  }
+
+  page
 }
 
 fn Past.entry(self, latest: Gene, at: Size) -> Entry {
-  require at < @changes.size
+  proved require at < @changes.size
+  claim every models: List<Gene> {
+    if @keeps(models, latest) { past_rules.is_entry(result, models[at], models[at + 1]) }
+  }
 
-  change = @changes[at]
   ids_used_after = @changes.get(at + 1)?.ids_used else latest.layout.ids_used
-  var exons = change.exons.map(exon => exon.id).sorted()
-  for id in change.ids_used + 1..=ids_used_after { exons.push(ExonId(id)) }
+  Entry {
+    revision: latest.revision - (@changes.size - 1 - at),
+    exons: @changes[at].exon_ids(ids_used_after),
+  }
+}
 
-  Entry { revision: latest.revision - (@changes.size - 1 - at), exons }
+fn Change.exon_ids(self, ids_used_after: Size) -> List<ExonId> {
+  claim every before: Gene, after: Gene {
+    if @is_between(before, after) and ids_used_after == after.layout.ids_used {
+      past_rules.are_exons_of(result, before, after)
+    }
+  }
+
+  var ids = @exons.map(exon => exon.id).sorted()
+  spec replaced = ids
+  prove every before: Gene, after: Gene {
+    if @is_between(before, after) {
+      replaced.all_distinct(id => id)
+        and (every at in 1..replaced.size { replaced[at - 1] < replaced[at] })
+        and every id in replaced { Int(id) <= @ids_used }
+    }
+  } by {
+    rules.exons_are_apart(before.layout)
+    prove @exons.all_distinct(exon => exon.id)
+  }
+
+  prove every id: ExonId {
+    replaced.has(id) == any exon in @exons { exon.id == id }
+  }
+
+  for used in @ids_used..ids_used_after {
+    invariant ids.size == replaced.size + used - @ids_used and ids[..replaced.size] == replaced
+    invariant every at in replaced.size..ids.size {
+      Int(ids[at]) == @ids_used + 1 + at - replaced.size
+    }
+
+    invariant every id: ExonId {
+      ids.has(id) == (replaced.has(id) or @ids_used < Int(id) <= used)
+    }
+
+    ids.push(ExonId(used + 1))
+  }
+
+  ids
 }
 
 pub fn Past.undo_of(self, latest: Gene, range: Revisions) -> Undo {
+  claim every models: List<Gene> {
+    if @keeps(models, latest) {
+      succeeds == past_rules.can_be_undone(models, range)
+        and (if succeeds { result == past_rules.undo_of(models, range) })
+        and (if fails refusal { past_rules.is_range_flaw(refusal, models, range) })
+    }
+  }
+
   if range.last > latest.revision { fail Refusal.future_revision(latest.revision) }
   if range.first == 1 { fail Refusal.first_revision }
   Undo { before: @gene_at(latest, range.first - 1), after: @gene_at(latest, range.last) }
 }
 
-// The gene as it was at `revision`.
+// The gene as it was at `revision`. It's checked now, and not when the history is loaded.
 pub fn Past.gene_at(self, latest: Gene, revision: Revision) -> Gene {
-  since = @changes[@count_at(latest, revision)..]
-  whole = since.find_where(change => change.untouched is not none)
-  count = if whole is some(at) { at + 1 } else { since.size }
+  claim every models: List<Gene> {
+    if @keeps(models, latest) {
+      succeeds == past_rules.is_kept(models, revision)
+        and (if succeeds { result == past_rules.model_at(models, revision) })
+        and (if fails refusal { past_rules.is_reason(refusal, models, revision) })
+    }
+  }
+
+  layout = @layout_after(latest, @count_at(latest, revision))
+  checked = Gene.from_stand_in(SavedGene { chromosome: latest.chromosome, revision, layout })
+
+  // So the panic takes a history that this code didn't record.
+  prove every models: List<Gene> {
+    if @keeps(models, latest) { checked is not none }
+  } by {
+    gene.loads_as_it_was_saved(past_rules.model_at(models, revision))
+  }
+
+  checked else panic("a saved history is one that was recorded")
+}
+
+// The layout that the first `count` changes left.
+fn Past.layout_after(self, latest: Gene, count: Size) -> Layout {
+  proved require count <= @changes.size
+  claim every models: List<Gene> {
+    if @keeps(models, latest) { result == models[count].layout }
+  }
+
+  whole = @changes[count..].find_where(change => change.untouched is not none)
+  end = if whole is some(at) { count + at + 1 } else { @changes.size }
 
   var layout = latest.layout
-  for at in reverse 0..count { since[at].take_back(edit layout, revision + at + 1) }
+  for at in reverse count..end {
+    invariant layout.strand == latest.layout.strand and layout.span == latest.layout.span
+    invariant every models: List<Gene> {
+      if @keeps(models, latest) and (at < end or whole is none) { layout == models[at].layout }
+    }
 
-  saved = SavedGene { chromosome: latest.chromosome, revision, layout }
-  Gene.from_stand_in(saved) else panic("a revision is read back as it was recorded")
+    @changes[at].take_back(edit layout, latest.revision - (@changes.size - 1 - at))
+  }
+
+  layout
 }
 
 // `layout` is the one that this change made, as `revision`. Any will do if it's kept whole.
 fn Change.take_back(self, edit layout: Layout, revision: Int) {
+  claim layout.strand == old layout.strand and layout.span == old layout.span
+  claim every before: Gene, after: Gene {
+    if @is_between(before, after)
+        and revision == after.revision
+        and layout.strand == after.layout.strand
+        and layout.span == after.layout.span
+        and (@untouched is not none or old layout == after.layout) {
+      layout == before.layout
+    }
+  }
+
   match @untouched {
     some(exons) => layout.exons = exons
     none => layout.exons.retain(exon => exon.edited_at != revision)
   }
 
+  spec kept = layout.exons
   layout.exons.extend(@exons)
   layout.exons.sort_by(exon => exon.span.low)
+  prove every before: Gene, after: Gene {
+    if @is_between(before, after) and kept == untouched_in(after) {
+      layout.exons == before.layout.exons
+    }
+  } by {
+    parts_make_the_whole(before, after, layout.exons)
+  }
+
   layout.start = @start
   layout.stop = @stop
   layout.ids_used = @ids_used
+}
+
+proof fn parts_make_the_whole(before: Gene, after: Gene, sorted: [Exon]) {
+  require rules.follows(before, after)
+  require is_permutation(
+    sorted,
+    untouched_in(after) + before.layout.exons.filter(exon => not after.layout.exons.has(exon)),
+  )
+  require sorted.sorted((one, other) => one.span.low < other.span.low)
+  claim sorted == before.layout.exons
+
+  earlier = before.layout.exons
+  later = after.layout.exons
+  rules.exons_are_apart(before.layout)
+  rules.exons_are_apart(after.layout)
+  same_members_sorted(
+    untouched_in(after),
+    earlier.filter(exon => later.has(exon)),
+    (one, other) => one.span.low < other.span.low,
+  )
+  permutation_partition(earlier, exon => later.has(exon), exon => not later.has(exon))
+  permutation_sorted(sorted, earlier, (one, other) => one.span.low < other.span.low)
 }

@@ -79,6 +79,21 @@ pub spec fn reuses_no_id(before: Layout, after: Layout) -> Bool {
     and every exon in after.exons { has_exon(before, exon.id) or Int(exon.id) > before.ids_used }
 }
 
+pub spec fn is_same_gene(one: Gene, other: Gene) -> Bool {
+  one.chromosome == other.chromosome
+    and one.layout.strand == other.layout.strand
+    and one.layout.span == other.layout.span
+}
+
+// `after` is the next revision, and each of its exons is marked with that or is as it was.
+pub spec fn follows(before: Gene, after: Gene) -> Bool {
+  after.revision == before.revision + 1
+    and is_same_gene(before, after)
+    and every exon in after.layout.exons {
+      exon.edited_at == after.revision or before.layout.exons.has(exon)
+    }
+}
+
 // ## Drafts
 // A draft is the layout that a request asks for. The exons that the request touches or creates are
 // marked with the revision that it would make, and all of them still have their earlier phases.

@@ -57,6 +57,11 @@ pub fn Step.apply(self, edit draft: Layout) {
       or any was in old draft.exons { names(self, was.id) and was.edited_at == exon.edited_at }
   }
 
+  // Of those that it names, one is still there.
+  claim every exon in old draft.exons {
+    draft.exons.has(exon) or any now in draft.exons { names(self, now.id) }
+  }
+
   match self {
     :move(id, span) => draft.exons[find_exon(draft, id)].span = span
     :split(id, intron) => split(edit draft, id, intron)
