@@ -175,7 +175,7 @@ pub spec fn marks_its_exons(before: Layout, steps: [Step], after: Layout, revisi
 }
 
 // The exon is still there, with the same id, ends, phase and mark, and as many coding bases.
-spec fn is_kept(exon: Exon, before: Layout, after: Layout) -> Bool {
+pub spec fn is_kept(exon: Exon, before: Layout, after: Layout) -> Bool {
   after.exons.has(exon)
     and rules.bases_between(exon.span, after.start, after.stop)
       == rules.bases_between(exon.span, before.start, before.stop)
