@@ -226,6 +226,6 @@ pub proof fn phases_dont_affect_lengths(one: Layout, other: Layout) {
   }
 }
 
-spec fn have_same_spans(these: [Exon], those: [Exon]) -> Bool {
+pub spec fn have_same_spans(these: [Exon], those: [Exon]) -> Bool {
   these.size == those.size and every at in 0..these.size { these[at].span == those[at].span }
 }

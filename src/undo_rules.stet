@@ -156,3 +156,73 @@ pub spec fn is_obstacle(refusal: Refusal, latest: Gene, undo: Undo) -> Bool {
     }
   }
 }
+
+// ## There's always a way back
+
+// No refusal is true of a range that ends at the latest revision, so it's accepted.
+pub proof fn undoing_up_to_the_latest_breaks_no_rule(undo: Undo, refusal: Refusal) {
+  require rules.is_same_gene(undo.before, undo.after)
+  claim not is_reason(refusal, undo.after, undo)
+
+  prove not is_conflict(refusal, undo.after, undo) by { rules.exons_are_apart(undo.after.layout) }
+  prove not is_obstacle(refusal, undo.after, undo)
+  prove every draft: Layout {
+    if is_undone(draft, undo.after, undo) {
+      not rules.is_flaw(refusal, draft, undo.after.revision + 1)
+    }
+  } by {
+    earlier_model_can_be_saved(undo, draft)
+  }
+}
+
+// And it gives the earlier model again, apart from ids and marks.
+pub proof fn undoing_up_to_the_latest_goes_back(undo: Undo, layout: Layout) {
+  require is_undone(layout, undo.after, undo)
+  claim layout.start == undo.before.layout.start and layout.stop == undo.before.layout.stop
+  claim rules.have_same_spans(layout.exons, undo.before.layout.exons)
+
+  earlier = undo.before.layout.exons
+  rules.exons_are_apart(undo.before.layout)
+  prove every exon in layout.exons {
+    any at in 0..earlier.size { is_from(exon, undo, at) }
+  }
+
+  prove every was in earlier {
+    any exon in layout.exons { exon.span == was.span }
+  }
+
+  prove every one in layout.exons {
+    every other in layout.exons { one.span.low != other.span.low or one.id == other.id }
+  }
+
+  prove every at in 1..layout.exons.size {
+    layout.exons[at - 1].span.low < layout.exons[at].span.low
+  }
+
+  same_members_sorted(
+    layout.exons.map(exon => exon.span),
+    earlier.map(exon => exon.span),
+    (one, other) => one.low < other.low,
+  )
+}
+
+spec fn is_from(exon: Exon, undo: Undo, at: Int) -> Bool {
+  require 0 <= at < undo.before.layout.exons.size
+
+  was = undo.before.layout.exons[at]
+  if is_restored(undo, was) { is_restored_as(exon, undo.after, undo, at) } else { exon == was }
+}
+
+proof fn earlier_model_can_be_saved(undo: Undo, draft: Layout) {
+  require rules.is_same_gene(undo.before, undo.after), is_undone(draft, undo.after, undo)
+  claim rules.can_be_saved(draft, undo.after.revision + 1)
+
+  earlier = undo.before.layout
+  undoing_up_to_the_latest_goes_back(undo, draft)
+  rules.exons_are_apart(earlier)
+  rules.phases_dont_affect_lengths(earlier, Layout { ..earlier, exons: draft.exons })
+  prove rules.is_well_shaped(draft)
+  prove every at, exon in draft.exons {
+    exon.edited_at == undo.after.revision + 1 or exon == earlier.exons[at]
+  }
+}
