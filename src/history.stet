@@ -110,8 +110,6 @@ pub proof fn no_edit_is_accepted_twice(edits: [Accepted], earlier: Int, later: I
 
   if edits[later].request == edits[earlier].request {
     models_descend(edits, edits.size)
-    prove is_sound(edits[earlier])
-    prove was_unseen(edits, earlier, later)
     match edits[earlier].request {
       :revise(_, steps) => match steps[0] {
         :move(id, _) | :split(id, _) | :merge(id, _) =>
@@ -135,8 +133,6 @@ pub proof fn ids_are_never_reused(edits: [Accepted], earlier: Int, later: Int, i
     and Int(id) <= edits[later].after.layout.ids_used
 
   models_descend(edits, edits.size)
-  prove descends(edits[earlier].before, edits[earlier].after)
-  prove descends(edits[earlier].after, edits[later].after)
 }
 
 // An exon that isn't one of an edit's, or that was edited after its base, is left as it was, with
@@ -154,8 +150,6 @@ pub proof fn other_work_is_kept(edits: [Accepted], at: Int, exon: Exon) {
   } else {
     others_are_unchanged(edits[at], exon)
   }
-
-  prove edits[at].after.layout.exons.has(exon)
 }
 
 // An exon differs between the two ends of a range of revisions exactly if it's one of theirs.
@@ -240,15 +234,12 @@ proof fn models_descend(edits: [Accepted], count: Int) {
   if count > 0 {
     models_descend(edits, count - 1)
     it = edits[count - 1]
-    prove is_sound(it)
     one_edit_descends(it)
     descends_from_itself(it.before)
-    descends_from_itself(it.after)
     prove every from in 0..count - 1 {
       descends(edits[from].before, it.after) and descends(edits[from].after, it.after)
     } by {
       descent_is_transitive(edits[from].before, it.before, it.after)
-      descent_is_transitive(edits[from].after, it.before, it.after)
     }
   }
 }
@@ -261,14 +252,6 @@ proof fn descent_is_transitive(first: Gene, second: Gene, third: Gene) {
 
   prove every exon in first.layout.exons {
     second.layout.exons.has(exon) or not third.layout.exons.has(exon)
-  }
-
-  if second.revision < third.revision {
-    prove any exon in third.layout.exons { exon.edited_at > second.revision }
-  }
-
-  if first.revision < second.revision {
-    prove any exon in second.layout.exons { exon.edited_at > first.revision }
   }
 }
 
@@ -354,7 +337,6 @@ proof fn its_exons_are_marked(it: Accepted, id: ExonId) {
   }
 
   one_edit_descends(it)
-  rules.exons_are_apart(it.before.layout)
   if has_among_its_exons(it, id) and has_exon(it.before.layout, id) {
     prove any exon in it.before.layout.exons {
       exon.id == id and exon.edited_at <= base_of(it) and not it.after.layout.exons.has(exon)
@@ -405,10 +387,6 @@ proof fn moved_end_is_marked(it: Accepted, end: CodingEnd) {
     :revise(_, steps) => {
       prove every exon in it.before.layout.exons {
         if holds_end(exon, it.before, end) { is_touched(exon, steps, it.before.layout) }
-      }
-
-      prove every exon in it.after.layout.exons {
-        if holds_end(exon, it.after, end) { not it.before.layout.exons.has(exon) }
       }
 
       prove any exon in it.before.layout.exons { holds_end(exon, it.before, end) }

@@ -72,7 +72,6 @@ pub fn Past.record(edit self, before: Gene, after: Gene) {
     change.untouched = after.layout.exons.filter(exon => exon.edited_at != after.revision)
   }
 
-  prove change.is_between(before, after)
   @changes.push(change)
 }
 
@@ -80,7 +79,6 @@ pub fn Past.record(edit self, before: Gene, after: Gene) {
 fn replaced_exons(before: Gene, after: Gene) -> List<Exon> {
   claim result == before.layout.exons.filter(exon => not after.layout.exons.has(exon))
 
-  proof rules.exons_are_apart(before.layout)
   proof rules.exons_are_apart(after.layout)
   earlier = before.layout.exons
   later = after.layout.exons
@@ -88,16 +86,13 @@ fn replaced_exons(before: Gene, after: Gene) -> List<Exon> {
   for at, exon in earlier {
     invariant replaced == earlier[..at].filter(each => not later.has(each))
     invariant 0 <= next <= later.size
-    invariant at == earlier.size or next == 0 or later[next - 1].span.low < earlier[at].span.low
 
     while next < later.size and later[next].span.low < exon.span.low {
-      invariant 0 <= next <= later.size
       invariant next == 0 or later[next - 1].span.low < exon.span.low
 
       next += 1
     }
 
-    prove later.has(exon) == (later.get(next) == exon)
     if later.get(next) != exon { replaced.push(exon) }
   }
 
@@ -222,8 +217,6 @@ pub fn Past.gene_at(self, latest: Gene, revision: Revision) -> Gene {
   // So the panic takes a history that this code didn't record.
   prove every models: List<Gene> {
     if @keeps(models, latest) { checked is not none }
-  } by {
-    gene.loads_as_it_was_saved(past_rules.model_at(models, revision))
   }
 
   checked else panic("a saved history is one that was recorded")
@@ -241,7 +234,6 @@ fn Past.layout_after(self, latest: Gene, count: Size) -> Layout {
 
   var layout = latest.layout
   for at in reverse count..end {
-    invariant layout.strand == latest.layout.strand and layout.span == latest.layout.span
     invariant every models: List<Gene> {
       if @keeps(models, latest) and (at < end or whole is none) { layout == models[at].layout }
     }

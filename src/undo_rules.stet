@@ -164,7 +164,6 @@ pub proof fn undoing_up_to_the_latest_breaks_no_rule(undo: Undo, refusal: Refusa
   require rules.is_same_gene(undo.before, undo.after)
   claim not is_reason(refusal, undo.after, undo)
 
-  prove not is_conflict(refusal, undo.after, undo) by { rules.exons_are_apart(undo.after.layout) }
   prove not is_obstacle(refusal, undo.after, undo)
   prove every draft: Layout {
     if is_undone(draft, undo.after, undo) {
@@ -193,10 +192,6 @@ pub proof fn undoing_up_to_the_latest_goes_back(undo: Undo, layout: Layout) {
 
   prove every one in layout.exons {
     every other in layout.exons { one.span.low != other.span.low or one.id == other.id }
-  }
-
-  prove every at in 1..layout.exons.size {
-    layout.exons[at - 1].span.low < layout.exons[at].span.low
   }
 
   same_members_sorted(
