@@ -29,7 +29,7 @@
 - A stale edit is checked against the latest model, so it can be disjoint from the others and still be rejected, as for an overlap.
 - A stale `EDIT`'s exons are found on the latest model too. So `stop 54; stop 4` is accepted though the exon that held 54 has since been moved beyond it. That exon isn't changed.
 - An exon that an undo took away is reported as merged into another, like any that has gone.
-- If an exon can't come back, the `overlap` names it by the id that it had.
+- If a removed exon has no room to come back, the `overlap` names it by the id that it had.
 - A request that names a revision which isn't allowed gets `revision`, even if it also needs a model that isn't kept.
 - A long history doesn't slow down `EDIT` or a plain `GET`, apart from the time that it adds to saving the whole genome.
 - A line may end in LF or CR LF. A last line with no ending is dropped.
@@ -38,6 +38,6 @@
 - Up to 256 clients can be connected, and any more wait.
 - A client is disconnected if 2 MB is waiting for it, if it takes none of what's waiting for 60 s, or after 24 hours with no traffic.
 - A shutdown answers the requests that are being saved, drops those that haven't begun, and gives clients 3 s to read.
-- There's no sign-in or quota, so anyone who can connect may edit, and can crowd the others out. 256 silent connections take every place for 24 hours, and 250 that each send a 64 KB edit to a gene of 1,000 exons hold everyone up for about 5 s. With 256 MB of memory, 250 that don't read their notices make every edit `unavailable` for a minute.
+- There's no sign-in or quota, so anyone who can connect may edit, and can crowd the others out. 256 silent connections take every place for 24 hours, and 250 that each send a 64 KB edit to a gene of 1,000 exons hold everyone up for about 5 s. 250 that each ask for the longest `HISTORY` take 1 s and 500 MB, whatever the memory limit. With 256 MB of memory, 250 that don't read their notices make every edit `unavailable` for a minute.
 - The genome is saved whole. With 256 MB and no history, 60,000 genes of ten exons can be saved that way and 90,000 can't, though they're accepted and kept in the log.
 - After a backup is restored, or something else cuts the log short, revisions are used again. Curators must then `GET` their genes again, or an edit or an undo could overwrite work that they hadn't seen.

@@ -15,7 +15,8 @@ const drain_timeout = 3s
 // With this much unsent, a client's requests wait for it to catch up.
 const unsent_bytes_to_pause = 64 << 10
 
-// Notices can't wait, so with this much it's disconnected. It's more than one round can add.
+// Notices can't wait, so with this much it's disconnected. It's more than one round's replies, or
+// its notices, can add.
 const unsent_bytes_to_drop = 2 << 20
 
 const limits = conns.Limits {
