@@ -1,10 +1,11 @@
 # Notes
 
 ## Open questions
-- **Can an exon that an undo brings back go "past one that stays"?** It isn't in the latest model, so it could simply be put wherever there's room. We answer `overlap` if a colleague's exon has since moved across its old place, since the two would change sides, and the start or the stop could then jump an exon that the undo doesn't touch.
+- **Do two changes to the span conflict with each other?** The ticket only says that `span` doesn't conflict with work on the exons. We answer `conflict` if the span has been edited since the request's revision. Otherwise it would overwrite a span that its curator hadn't seen (rule 1), and one that's sent again would be applied twice (rule 8).
+- **Does a `span` step that gives the same span count as a change?** We count it, as we do for an exon, so that it too can't be applied twice. So it conflicts with a colleague's `span`, and so does an undo of it.
 
 ## What must always hold
-1. My work is never overwritten by someone who hadn't seen it. An edit based on an older revision is accepted only if it shares no exon with any edit accepted since.
+1. My work is never overwritten by someone who hadn't seen it. An edit based on an older revision is accepted only if it shares no exon with any edit accepted since, and they don't both set the span.
 2. In every saved model, the exons are sorted, don't overlap and lie within the gene.
 3. Every saved model is in frame. Each exon's phase is the coding length before it modulo three, and the whole coding length is a multiple of three.
 4. An edit leaves the exons that it doesn't touch as they were, phase included. If it would break the frame, I'm told at which exon.
@@ -16,19 +17,24 @@
 10. The past never changes. A revision always reads back as it was first answered, whatever edits, undos or restarts follow.
 11. An undo takes back exactly the revisions that it names, and leaves all other work as it was. If they end at the latest revision, it breaks no rule.
 12. Every rule that holds for edits holds with undos among them. An undo counts as an edit that's based on the last revision that it names.
+13. Changing the span leaves every exon, every phase, the start and the stop as they were.
+14. Data that an earlier build saved still opens, with all of its history.
 
 ## Other rules
 - A name is 1 to 64 visible ASCII characters, and case matters. A gene's name is unique across chromosomes.
 - Positions go up to 10^12. A number that's out of range, or a span whose ends are reversed, is a syntax error.
-- Every gene has a coding region. A gene can't be deleted, and its name, chromosome, strand and span never change.
+- Every gene has a coding region. A gene can't be deleted, and its name, chromosome and strand never change. Only a `span` step, or an undo of one, changes its span.
 - The server has no sequence, so it doesn't check codons or splice sites, and two exons may have no bases between them.
 - A new gene's exons get the ids 1, 2, 3 and so on, from the lowest position up.
 - "Before" follows transcription, so on the reverse strand it means the exons at higher positions.
 - A move can't take an exon past its neighbor, and a step can't name an exon that its own edit creates.
-- A step that changes nothing still touches its exons, and its edit still raises the revision.
+- A step that changes nothing still touches its exons or the span, and its edit still raises the revision.
 - A stale edit is checked against the latest model, so it can be disjoint from the others and still be rejected, as for an overlap.
 - A stale `EDIT`'s exons are found on the latest model too. So `stop 54; stop 4` is accepted though the exon that held 54 has since been moved beyond it. That exon isn't changed.
 - An exon that an undo took away is reported as merged into another, like any that has gone.
+- An exon that an undo would bring back on the other side of a colleague's exon gets `overlap`, even if there's room for it there.
+- An undo is checked against the span that it ends with. So it gets `outside` if it would narrow the span past a colleague's exon, or put an exon back beyond a colleague's span.
+- A request that conflicts on both an exon and the span is told of the exon.
 - If a removed exon has no room to come back, the `overlap` names it by the id that it had.
 - A request that names a revision which isn't allowed gets `revision`, even if it also needs a model that isn't kept.
 - A long history doesn't slow down `EDIT` or a plain `GET`, apart from the time that it adds to saving the whole genome.
