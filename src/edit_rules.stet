@@ -6,13 +6,13 @@ import ./refusal { Refusal }
 import ./rules
 import ./steps { Step }
 
-// ## Which exons an edit touches
+// ## What an edit touches
 
 pub spec fn names(step: Step, exon: ExonId) -> Bool {
   match step {
     :move(id, _) | :split(id, _) => exon == id
     :merge(id, next) => exon == id or exon == next
-    :start(_) | :stop(_) => false
+    :start(_) | :stop(_) | :span(_) => false
   }
 }
 
@@ -22,11 +22,16 @@ pub spec fn touches(step: Step, exon: Exon, before: Layout) -> Bool {
     :start(position) => rules.bases_between(exon.span, before.start, position) > 0
     :stop(position) => rules.bases_between(exon.span, before.stop, position) > 0
     :move(_, _) | :split(_, _) | :merge(_, _) => names(step, exon.id)
+    :span(_) => false
   }
 }
 
 pub spec fn is_touched(exon: Exon, steps: [Step], before: Layout) -> Bool {
   any step in steps { touches(step, exon, before) }
+}
+
+pub spec fn sets_span(steps: [Step]) -> Bool {
+  any step in steps { step is :span(_) }
 }
 
 // ## What an edit asks for
@@ -69,6 +74,7 @@ pub spec fn after_step(draft: Layout, step: Step) -> Layout fails Refusal {
     }
     :start(start) => Layout { ..draft, start }
     :stop(stop) => Layout { ..draft, stop }
+    :span(span) => Layout { ..draft, span }
   }
 }
 
@@ -81,14 +87,15 @@ pub spec fn after_steps(draft: Layout, steps: [Step]) -> Layout fails Refusal {
   after_step(after_steps(draft, steps[..steps.size - 1]), last)
 }
 
-// The gene's layout, with the edit's exons marked with the next revision.
+// The gene's layout, with what the edit touches marked with the next revision.
 pub spec fn marked(gene: Gene, steps: [Step]) -> Layout {
   revision = Revision.of(gene.revision + 1) else gene.revision  // No run overflows it.
   exons = gene.layout.exons.map(exon => {
     if is_touched(exon, steps, gene.layout) { Exon { ..exon, edited_at: revision } } else { exon }
   })
 
-  Layout { ..gene.layout, exons }
+  span_edited_at = if sets_span(steps) { revision } else { gene.layout.span_edited_at }
+  Layout { ..gene.layout, exons, span_edited_at }
 }
 
 // ## Whether it's accepted
@@ -103,7 +110,7 @@ pub spec fn is_fair(gene: Gene, base: Revision, steps: [Step]) -> Bool {
 }
 
 pub spec fn is_free_of_conflicts(layout: Layout, base: Revision, steps: [Step]) -> Bool {
-  every exon in layout.exons {
+  (layout.span_edited_at <= base or not sets_span(steps)) and every exon in layout.exons {
     exon.edited_at <= base or not is_touched(exon, steps, layout)
   }
 }
@@ -121,7 +128,8 @@ pub spec fn follows_steps(before: Gene, steps: [Step], after: Gene) -> Bool {
 pub spec fn does_no_harm(before: Gene, base: Revision, steps: [Step], after: Gene) -> Bool {
   base <= before.revision
     and after.revision == before.revision + 1
-    and stays_in_place(before, after)
+    and rules.is_same_gene(before, after)
+    and has_last_span(before.layout, steps, after.layout)
     and rules.reuses_no_id(before.layout, after.layout)
     and names_only_present_exons(before.layout, steps)
     and is_free_of_conflicts(before.layout, base, steps)
@@ -129,14 +137,20 @@ pub spec fn does_no_harm(before: Gene, base: Revision, steps: [Step], after: Gen
     and spares_start_and_stop(before.layout, steps, after.layout)
     and spares_unseen_work(before.layout, base, after.layout)
     and marks_its_exons(before.layout, steps, after.layout, after.revision)
-    and any exon in after.layout.exons { exon.edited_at == after.revision }
+    and marks_the_span(before.layout, steps, after.layout, after.revision)
+    and bears_mark(after.layout, after.revision)
 }
 
-// No edit can make room for an exon by widening the gene.
-spec fn stays_in_place(before: Gene, after: Gene) -> Bool {
-  after.chromosome == before.chromosome
-    and after.layout.strand == before.layout.strand
-    and after.layout.span == before.layout.span
+// The last `span` step counts, and no other step can make room for an exon by widening the gene.
+pub spec fn has_last_span(before: Layout, steps: [Step], after: Layout) -> Bool {
+  if sets_span(steps) {
+    any at in 0..steps.size {
+      steps[at] == :span(after.span)
+        and every later in at + 1..steps.size { steps[later] is not :span(_) }
+    }
+  } else {
+    after.span == before.span
+  }
 }
 
 // An exon that was merged away has no mark left to conflict with, so naming one has to be refused.
@@ -145,7 +159,7 @@ pub spec fn names_only_present_exons(layout: Layout, steps: [Step]) -> Bool {
     match step {
       :move(id, _) | :split(id, _) => rules.has_exon(layout, id)
       :merge(id, next) => rules.has_exon(layout, id) and rules.has_exon(layout, next)
-      :start(_) | :stop(_) => true
+      :start(_) | :stop(_) | :span(_) => true
     }
   }
 }
@@ -164,7 +178,8 @@ pub spec fn spares_start_and_stop(before: Layout, steps: [Step], after: Layout) 
 
 // Whatever counts as touching, nobody undoes work that they haven't seen.
 spec fn spares_unseen_work(before: Layout, base: Revision, after: Layout) -> Bool {
-  every exon in before.exons { exon.edited_at <= base or is_kept(exon, before, after) }
+  (before.span_edited_at <= base or rules.has_same_span(before, after))
+    and every exon in before.exons { exon.edited_at <= base or is_kept(exon, before, after) }
 }
 
 // Whatever it touches or creates is marked, so that it counts against later stale edits.
@@ -172,6 +187,15 @@ pub spec fn marks_its_exons(before: Layout, steps: [Step], after: Layout, revisi
   every exon in after.exons {
     exon.edited_at == revision or (before.exons.has(exon) and not is_touched(exon, steps, before))
   }
+}
+
+pub spec fn marks_the_span(before: Layout, steps: [Step], after: Layout, revision: Int) -> Bool {
+  after.span_edited_at == if sets_span(steps) { revision } else { before.span_edited_at }
+}
+
+// The edit leaves something for an undo of it to conflict on.
+pub spec fn bears_mark(layout: Layout, revision: Int) -> Bool {
+  layout.span_edited_at == revision or any exon in layout.exons { exon.edited_at == revision }
 }
 
 // The exon is still there, with the same id, ends, phase and mark, and as many coding bases.
@@ -192,6 +216,8 @@ pub spec fn is_reason(refusal: Refusal, gene: Gene, base: Revision, steps: [Step
     :conflict(id, revision) => revision > base and any exon in layout.exons {
       exon.id == id and exon.edited_at == revision and is_touched(exon, steps, layout)
     }
+    :span_conflict(revision) =>
+      revision > base and revision == layout.span_edited_at and sets_span(steps)
     :merged_away(id) => Int(id) <= layout.ids_used
       and not rules.has_exon(layout, id)
       and any step in steps { names(step, id) }

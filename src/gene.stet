@@ -30,6 +30,7 @@ pub type Gene {
   claim rules.is_well_shaped(@layout) and rules.is_in_frame(@layout)
   claim rules.has_distinct_ids(@layout)
   claim every exon in @layout.exons { exon.edited_at <= @revision }
+  claim @layout.span_edited_at <= @revision
 
 pub data SavedGene is Bytes { chromosome: Name, revision: Revision, layout: Layout }
 
@@ -42,6 +43,7 @@ pub Gene is StandIn {
   fn from_stand_in(take saved: SavedGene) -> Gene? {
     layout = take saved.layout
     if layout.exons.any(exon => exon.edited_at > saved.revision) { return none }
+    if layout.span_edited_at > saved.revision { return none }
     if not layout.has_distinct_ids() { return none }
     layout.check_shape() catch _ { return none }
     if not layout.is_in_frame() { return none }
@@ -82,14 +84,17 @@ pub fn Gene.apply(edit self, base: Revision, steps: Steps) {
 
   revision = next_revision(@revision)
   var draft = @draft_for(base, steps)
-  prove any exon in @layout.exons { edit_rules.touches(steps[0], exon, @layout) }
+  prove steps[0] is :span(_)
+    or any exon in @layout.exons { edit_rules.touches(steps[0], exon, @layout) }
   for done, step in steps {
     invariant draft == after_steps(marked(self, steps), steps[..done])
     invariant edit_rules.spares_untouched_exons(@layout, steps, draft)
     invariant edit_rules.marks_its_exons(@layout, steps, draft, revision)
     invariant rules.has_distinct_ids(draft) and rules.reuses_no_id(@layout, draft)
     invariant edit_rules.spares_start_and_stop(@layout, steps, draft)
-    invariant any exon in draft.exons { exon.edited_at == revision }
+    invariant edit_rules.has_last_span(@layout, steps[..done], draft)
+    invariant edit_rules.marks_the_span(@layout, steps, draft, revision)
+    invariant edit_rules.bears_mark(draft, revision)
 
     proof edit_rules.first_failure_is_final(marked(self, steps), steps, done + 1)
     step.apply(edit draft)
@@ -136,17 +141,20 @@ fn Gene.check_ids(self, steps: Steps) {
   }
 }
 
-// Returns a copy of the layout in which the edit's exons are marked with the next revision. Fails
-// if another edit has marked one of them since `base`.
+// Returns a copy of the layout in which the edit's exons, and the span if it sets that, are marked
+// with the next revision. Fails if another edit has marked one of them since `base`.
 fn Gene.draft_for(self, base: Revision, steps: Steps) -> Layout {
   claim succeeds == edit_rules.is_free_of_conflicts(@layout, base, steps)
   claim if fails refusal {
-    refusal is :conflict(_, _) and edit_rules.is_reason(refusal, self, base, steps)
+    (refusal is :conflict(_, _) | :span_conflict(_))
+      and edit_rules.is_reason(refusal, self, base, steps)
   }
 
   claim if succeeds { result == marked(self, steps) }
   claim if succeeds {
-    result == Layout { ..@layout, exons: result.exons } and result.exons.size == @layout.exons.size
+    result == Layout { ..@layout, exons: result.exons, span_edited_at: result.span_edited_at }
+      and result.exons.size == @layout.exons.size
+      and edit_rules.marks_the_span(@layout, steps, result, @revision + 1)
   }
 
   claim if succeeds {
@@ -164,6 +172,11 @@ fn Gene.draft_for(self, base: Revision, steps: Steps) -> Layout {
     if not steps.any(step => step.touches(exon, @layout)) { continue }
     if exon.edited_at > base { fail Refusal.conflict(exon.id, exon.edited_at) }
     exon.edited_at = next_revision(@revision)
+  }
+
+  if steps.any(step => step is :span(_)) {
+    if draft.span_edited_at > base { fail Refusal.span_conflict(draft.span_edited_at) }
+    draft.span_edited_at = next_revision(@revision)
   }
 
   draft

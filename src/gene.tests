@@ -1,5 +1,5 @@
 import ./genome { Genome }
-import ./helpers { ask }
+import ./helpers { ask, genome_after, utr_requests }
 import ./reference { Proposal, Reference, verdict_of }
 
 // On either strand, exons 2 to 4 have 50, 100 and 60 coding bases, and 1 and 5 have none.
@@ -186,10 +186,66 @@ test "two curators can move the start and the stop at once, but can't both move 
     == "ERR conflict exon 2 was edited in revision 2"
 }
 
+test "only a span step makes room for an exon, and it can come before or after the move" {
+  var genome = genome_after(utr_requests[..1])
+  expect ask(edit genome, "EDIT utr 1 move 1 51-200") == "ERR outside exon 1 isn't within the gene"
+
+  steps = each("move 1 51-200; span 51-600", "span 51-600; move 1 51-200")
+  expect ask(edit genome, "EDIT utr 1 {steps}")
+    == "OK utr 2 chr2 + 51-600 151 560 1:51-200:0 2:301-400:2 3:501-600:0"
+}
+
+test "a span touches no exon, so it doesn't conflict with work on them" {
+  var genome = genome_after(utr_requests[..2])
+  expect ask(edit genome, "EDIT utr 2 span 51-900")
+    == "OK utr 3 chr2 + 51-900 151 560 1:51-200:0 2:301-400:2 3:501-600:0"
+  expect ask(edit genome, "HISTORY utr") == "OK 2 2:1 3:"
+  expect ask(edit genome, "EDIT utr 2 move 3 501-700")
+    == "OK utr 4 chr2 + 51-900 151 560 1:51-200:0 2:301-400:2 3:501-700:0"
+
+  _ = ask(edit genome, "CREATE minus chr2 - 1-1000 560 151 101-200 301-400 501-600")
+  _ = ask(edit genome, "EDIT minus 1 split 2 311-340")
+  expect ask(edit genome, "EDIT minus 1 span 101-600")
+    == "OK minus 3 chr2 - 101-600 560 151 1:101-200:1 2:301-310:0 4:341-400:0 3:501-600:0"
+}
+
+test "the exons are checked against the edit's last span" {
+  var genome = genome_after(utr_requests[..4])
+  expect ask(edit genome, "EDIT utr {each(3, 4)} {each("", "span 1-999;")} span 51-699")
+    == "ERR outside exon 3 isn't within the gene"
+  expect ask(edit genome, "EDIT utr 4 span 52-900") == "ERR outside exon 1 isn't within the gene"
+  expect genome == genome_after(utr_requests[..4])
+
+  expect ask(edit genome, "EDIT utr 4 span 1-10; span 51-650; move 3 501-650")
+    == "OK utr 5 chr2 + 51-650 151 560 1:51-200:0 2:301-400:2 3:501-650:0"
+  expect ask(edit genome, "EDIT utr 4 move 1 50-200") == "ERR outside exon 1 isn't within the gene"
+}
+
+test revise_new {
+  "-", "span 600-101"         => "ERR syntax"
+  "-", "span 0-600"           => "ERR syntax"
+  "-", "span 600"             => "ERR syntax"
+  "+", "span 1-1000000000001" => "ERR syntax"
+  "+", "span 1 1-1000"        => "ERR syntax"
+}
+
+test "a span that its curator hadn't seen isn't overwritten, even by the same edit" {
+  var genome = genome_on("+")
+  first = each("span 1-2000", "span 1-1000")
+  expect revise(edit genome, 1, first).starts_with("r2 ")
+  expect revise(edit genome, 2, "move 1 12-50").starts_with("r3 ")
+  expect revise(edit genome, 1, each(first, "span 1-900", "move 5 701-900; span 1-900"))
+    == "ERR conflict the span was edited in revision 2"
+  expect revise(edit genome, 1, "span 1-900; move 1 13-50")
+    == "ERR conflict exon 1 was edited in revision 3"
+  expect revise(edit genome, 2, "span 1-900").starts_with("r4 ")
+}
+
 type Damage =
   | repeated_id
   | id_not_given_out
   | mark_from_the_future
+  | span_from_the_future
   | overlap
   | outside
   | wrong_phase
@@ -207,6 +263,7 @@ test "a saved gene that breaks a rule isn't loaded" {
     :repeated_id => layout.exons[5].id = layout.exons[0].id
     :id_not_given_out => layout.ids_used = 5
     :mark_from_the_future => layout.exons[0].edited_at = 3
+    :span_from_the_future => layout.span_edited_at = 3
     :overlap => layout.exons[0].span = Span { low: 11, high: 101 }
     :outside => layout.span = Span { low: 12, high: 1000 }
     :wrong_phase => layout.exons[2].phase = 1

@@ -10,6 +10,15 @@ pub const abc_requests: List<Text> = [
   "EDIT abc 1 move 3 501-650; stop 620",
 ]
 
+// A gene whose span ends at its outermost exons, and four edits that change that.
+pub const utr_requests: List<Text> = [
+  "CREATE utr chr2 + 101-600 151 560 101-200 301-400 501-600",
+  "EDIT utr 1 move 1 51-200; span 51-600",
+  "EDIT utr 2 span 51-900",
+  "EDIT utr 2 move 3 501-700",
+  "EDIT utr 4 span 1-10; span 51-650; move 3 501-650",
+]
+
 pub fn genome_after(lines: [Text]) -> Genome {
   var genome = Genome.new()
   for line in lines {

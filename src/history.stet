@@ -116,6 +116,7 @@ pub proof fn no_edit_is_accepted_twice(edits: [Accepted], earlier: Int, later: I
           stale_edits_are_disjoint(edits, earlier, later, id)
         :start(_) => coding_ends_arent_overwritten(edits, earlier, later, :start)
         :stop(_) => coding_ends_arent_overwritten(edits, earlier, later, :stop)
+        :span(_) => {}
       }
       :undo(undo) => if undo.after.layout.exons.first_where(exon => is_taken_back(undo, exon))
           is some(exon) {

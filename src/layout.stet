@@ -29,6 +29,7 @@ pub data Layout {
   stop: Position,   // the last base of the stop codon
   exons: List<Exon>,
   ids_used: Size,
+  span_edited_at: Revision = 1,  // the latest revision that set the span
 }
 
 // Refuses exons or a coding region that no gene could have.

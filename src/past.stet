@@ -1,7 +1,7 @@
 // A gene's earlier revisions. They're kept apart from its latest model, which every reply copies,
 // and each is kept as what the next one changed.
 import bytes { Bytes }
-import ./coordinates { Position }
+import ./coordinates { Position, Span }
 import ./gene { Gene, SavedGene }
 import ./layout { Exon, ExonId, Layout, Revision, Revisions }
 import ./past_rules
@@ -26,9 +26,13 @@ data Change {
   untouched: List<Exon>? = none,  // the rest, if the model is kept whole
 }
 
+// A span that the gene had until the revision `replaced_at`. These are kept apart from the changes,
+// since a read skips most of those, and the whole models that earlier builds saved have no span.
+data EarlierSpan { span: Span, edited_at: Revision, replaced_at: Revision }
+
 // The last change made the gene's latest revision. A gene that was saved before there was any
 // history has none for its earlier revisions.
-pub type Past { changes: List<Change> = [] }
+pub type Past { changes: List<Change> = [], spans: List<EarlierSpan> = [] }
 
 pub Past is Bytes
 
@@ -44,6 +48,23 @@ pub spec fn Past.keeps(self, models: [Gene], latest: Gene) -> Bool {
       model.revision == latest.revision - (@changes.size - at) and rules.is_same_gene(model, latest)
     })
     and every at, change in @changes { change.is_between(models[at], models[at + 1]) }
+    and @keeps_spans(models, latest)
+}
+
+// A model has the first span that was replaced after it, or else the latest.
+spec fn Past.keeps_spans(self, models: [Gene], latest: Gene) -> Bool {
+  (every earlier in @spans { earlier.replaced_at <= latest.revision }) and every model in models {
+    every next in 0..=@spans.size {
+      if next > 0 and @spans[next - 1].replaced_at > model.revision {
+        true
+      } else if @spans.get(next) is some(earlier) {
+        earlier.replaced_at <= model.revision
+          or (earlier.span, earlier.edited_at) == (model.layout.span, model.layout.span_edited_at)
+      } else {
+        rules.has_same_span(model.layout, latest.layout)
+      }
+    }
+  }
 }
 
 spec fn Change.is_between(self, before: Gene, after: Gene) -> Bool {
@@ -66,13 +87,16 @@ pub fn Past.record(edit self, before: Gene, after: Gene) {
     if (old self).keeps(models, before) { @keeps(models + [after], after) }
   }
 
-  Layout { start, stop, ids_used, .. } = before.layout
+  Layout { span, span_edited_at, start, stop, ids_used, .. } = before.layout
   var change = Change { start, stop, ids_used, exons: replaced_exons(before, after) }
   if after.revision % whole_interval == 0 {
     change.untouched = after.layout.exons.filter(exon => exon.edited_at != after.revision)
   }
 
   @changes.push(change)
+  if after.layout.span_edited_at == after.revision {
+    @spans.push(EarlierSpan { span, edited_at: span_edited_at, replaced_at: after.revision })
+  }
 }
 
 // This takes one pass over both models, since every edit waits for it.
@@ -234,26 +258,39 @@ fn Past.layout_after(self, latest: Gene, count: Size) -> Layout {
 
   var layout = latest.layout
   for at in reverse count..end {
+    invariant rules.has_same_span(layout, latest.layout)
     invariant every models: List<Gene> {
-      if @keeps(models, latest) and (at < end or whole is none) { layout == models[at].layout }
+      if @keeps(models, latest) and (at < end or whole is none) {
+        differs_only_in_span(layout, models[at].layout)
+      }
     }
 
     @changes[at].take_back(edit layout, latest.revision - (@changes.size - 1 - at))
   }
 
+  revision = latest.revision - (@changes.size - count)
+  if @spans.get(@spans.partition_point(each => each.replaced_at <= revision)) is some(earlier) {
+    layout.span = earlier.span
+    layout.span_edited_at = earlier.edited_at
+  }
+
   layout
 }
 
-// `layout` is the one that this change made, as `revision`. Any will do if it's kept whole.
+spec fn differs_only_in_span(one: Layout, other: Layout) -> Bool {
+  one == Layout { ..other, span: one.span, span_edited_at: one.span_edited_at }
+}
+
+// `layout` is the one that this change made, as `revision`, apart from its span, which is left
+// alone. Any will do if it's kept whole.
 fn Change.take_back(self, edit layout: Layout, revision: Int) {
-  claim layout.strand == old layout.strand and layout.span == old layout.span
+  claim layout.strand == old layout.strand and rules.has_same_span(layout, old layout)
   claim every before: Gene, after: Gene {
     if @is_between(before, after)
         and revision == after.revision
         and layout.strand == after.layout.strand
-        and layout.span == after.layout.span
-        and (@untouched is not none or old layout == after.layout) {
-      layout == before.layout
+        and (@untouched is not none or differs_only_in_span(old layout, after.layout)) {
+      differs_only_in_span(layout, before.layout)
     }
   }
 

@@ -68,7 +68,25 @@ test "each revision of a long history reads back as it was answered, also once i
   for at, answer in answers { expect ask(edit genome, "GET abc {at + 1}") == answer }
 }
 
+test "each revision keeps its own span, on either side of those that are kept whole" {
+  var genome = Genome.new()
+  var answers = [ask(edit genome, abc_requests[0])].list()
+  interval = each(1, 7, 99, 100, 101)
+  for revision in 2..=250 {
+    step = if revision % interval == 0 { "span 1-{1000 + revision}" } else { "move 3 501-600" }
+    answers.push(ask(edit genome, "EDIT abc {revision - 1} {step}"))
+    expect answers[revision - 1].starts_with("OK abc {revision} ")
+  }
+
+  genome = bytes.try_decode<Genome>(bytes.encode(genome)) else panic("it didn't load")
+  for at, answer in answers { expect ask(edit genome, "GET abc {at + 1}") == answer }
+}
+
 // ## Data from before there was any history
+
+fn load(hex: Str) -> Genome {
+  bytes.try_decode<Genome>(codec.from_hex(hex) else panic("it's hex")) else panic("it didn't load")
+}
 
 // What the last build without history saved after `abc_requests`.
 const old_genome =
@@ -77,8 +95,7 @@ const old_genome =
     + "82d0252084192d0119360102020482d025208419550119900100030382d025208419f501198a020003"
 
 test "an old gene's history starts at the revision that it had" {
-  saved = codec.from_hex(old_genome) else panic("it's hex")
-  var genome = bytes.try_decode<Genome>(saved) else panic("it didn't load")
+  var genome = load(old_genome)
   third = ask_abc("GET abc")
   expect ask(edit genome, "GET abc") == third and ask(edit genome, "GET abc 3") == third
   expect ask(edit genome, "HISTORY abc") == "OK 0"
@@ -97,4 +114,43 @@ test "an old gene's history starts at the revision that it had" {
   expect ask(edit genome, "UNDO abc 3-4") == "ERR no-history"
   expect ask(edit genome, "UNDO abc 4")
     == "OK abc 5 chr1 + 1-1000 151 620 1:101-200:0 2:301-310:2 4:341-400:0 3:501-650:0"
+}
+
+// ## Data from before a span could change
+
+// What the last such build saved after creating utr and `EDIT utr 1 move 3 501-590`.
+const fixed_span_genome =
+  "83ec5c9bd2ffd3624463687232614375747262437574728315443eb68eb94463687232862958f4615b84c0ab"
+    + "b6e153e3031897c0451c82d02520841865195802193002a304fc26d85dc0ab78e8010182d0252084186518c8"
+    + "00010282d0252084192d0119900102020382d025208419f501194e02000262437574728163eca1052958f461"
+    + "18c3b6e153e3031897e0193002a104fc26d85dc0ab78e8010382d025208419f50119580200"
+
+test "an old gene's span can be changed from any revision, and its history keeps the old one" {
+  var genome = load(fixed_span_genome)
+  expect ask(edit genome, "EDIT utr 1 span 101-590")
+    == "OK utr 3 chr2 + 101-590 151 560 1:101-200:0 2:301-400:2 3:501-590:0"
+  expect ask(edit genome, "GET utr 1")
+    == "OK utr 1 chr2 + 101-600 151 560 1:101-200:0 2:301-400:2 3:501-600:0"
+  expect ask(edit genome, "HISTORY utr") == "OK 2 2:3 3:"
+}
+
+// The same gene with a history that starts at revision 98, so that it has a model that's kept
+// whole. Revisions 99 to 101 moved the end of exon 3 to 588, 589 and 590.
+const fixed_span_genome_at_101 =
+  "83ec5c9bd2ffd3624463687232614375747262437574728315443eb68eb94463687232862958f4615b84c0ab"
+    + "b6e153e3031897c0451c82d02520841865195802193002a304fc26d85dc0ab78e8010182d0252084186518c8"
+    + "00010282d0252084192d011990010218650382d025208419f501194e0200186562437574728163eca3052958"
+    + "f46118c3b6e153e3031897e0193002a104fc26d85dc0ab78e8010382d025208419f50119580200031897a204"
+    + "fc26d85dc0ab78e8010182d0252084186518c800010282d0252084192d0119900102193002a104fc26d85dc0"
+    + "ab78e818630382d025208419f501194c0200031897e0193002a104fc26d85dc0ab78e818640382d025208419"
+    + "f501194d0200"
+
+test "a model that an old build kept whole reads back with the span that it had" {
+  var genome = load(fixed_span_genome_at_101)
+  expect ask(edit genome, "EDIT utr 1 span 101-590").starts_with("OK utr 102 chr2 + 101-590 ")
+  expect ask(edit genome, "EDIT utr 102 span 1-900").starts_with("OK utr 103 chr2 + 1-900 ")
+  for (revision, end) in [(98, 600), (99, 588), (100, 589), (101, 590)] {
+    expect ask(edit genome, "GET utr {revision}")
+      == "OK utr {revision} chr2 + 101-600 151 560 1:101-200:0 2:301-400:2 3:501-{end}:0"
+  }
 }

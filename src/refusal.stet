@@ -9,6 +9,7 @@ pub type Refusal =
   | first_revision                         // It created the gene, so it can't be undone.
   | no_history                             // That revision is from before the server kept them.
   | conflict(ExonId, edited_at: Revision)  // The exon was edited after the edit's base.
+  | span_conflict(edited_at: Revision)     // So was the gene's span.
   | merged_away(ExonId)                    // An accepted edit merged it into another, or undid it.
   | merged_by_own_step(ExonId)             // It's in the model, but an earlier step merges it away.
   | intron_not_inside(ExonId)              // A split has to leave some of the exon on each side.

@@ -44,6 +44,7 @@ fn refusal_text(refusal: Refusal) -> Text {
     :first_revision => "revision the first can't be undone"
     :no_history => "no-history"
     :conflict(exon, revision) => "conflict exon {exon} was edited in revision {revision}"
+    :span_conflict(revision) => "conflict the span was edited in revision {revision}"
     :merged_away(exon) => "conflict exon {exon} has been merged into another"
     :merged_by_own_step(exon) => "merge exon {exon} is merged into another by an earlier step"
     :intron_not_inside(exon) => "split exon {exon} doesn't extend past both ends of the intron"

@@ -54,6 +54,7 @@ fn parse_step(text: Str) -> Step? {
     ["merge", id, next] => :merge(try parse_id(id), try parse_id(next))
     ["start", position] => :start(try parse_position(position))
     ["stop", position] => :stop(try parse_position(position))
+    ["span", span] => :span(try parse_span(span))
     else => none
   }
 }

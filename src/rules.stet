@@ -80,15 +80,20 @@ pub spec fn reuses_no_id(before: Layout, after: Layout) -> Bool {
 }
 
 pub spec fn is_same_gene(one: Gene, other: Gene) -> Bool {
-  one.chromosome == other.chromosome
-    and one.layout.strand == other.layout.strand
-    and one.layout.span == other.layout.span
+  one.chromosome == other.chromosome and one.layout.strand == other.layout.strand
 }
 
-// `after` is the next revision, and each of its exons is marked with that or is as it was.
+// The gene's span has the same ends and the same mark.
+pub spec fn has_same_span(one: Layout, other: Layout) -> Bool {
+  one.span == other.span and one.span_edited_at == other.span_edited_at
+}
+
+// `after` is the next revision. Its span and each of its exons is marked with that or is as it was.
 pub spec fn follows(before: Gene, after: Gene) -> Bool {
   after.revision == before.revision + 1
     and is_same_gene(before, after)
+    and (after.layout.span_edited_at == after.revision
+      or has_same_span(before.layout, after.layout))
     and every exon in after.layout.exons {
       exon.edited_at == after.revision or before.layout.exons.has(exon)
     }

@@ -12,15 +12,16 @@ pub type Step =
   | merge(ExonId, next: ExonId)  // The intron between them becomes part of the first.
   | start(Position)
   | stop(Position)
+  | span(Span)
 
-// Every edit touches an exon, so one that's sent twice conflicts with itself.
+// Every edit touches an exon or the span, so one that's sent twice conflicts with itself.
 pub type Steps = List<Step> where it.size >= 1
 
 pub fn Step.named_exons(self) -> List<ExonId> {
   match self {
     :move(id, _) | :split(id, _) => [id]
     :merge(id, next) => [id, next]
-    :start(_) | :stop(_) => []
+    :start(_) | :stop(_) | :span(_) => []
   }
 }
 
@@ -35,6 +36,7 @@ pub fn Step.touches(self, exon: Exon, before: Layout) -> Bool {
     :merge(id, next) => exon.id == id or exon.id == next
     :start(position) => exon.span.overlap(Span.between(before.start, position)) > 0
     :stop(position) => exon.span.overlap(Span.between(before.stop, position)) > 0
+    :span(_) => false
   }
 }
 
@@ -42,7 +44,8 @@ pub fn Step.apply(self, edit draft: Layout) {
   claim if succeeds { draft == after_step(old draft, self) }
   claim if fails refusal { after_step(old draft, self) fails refusal }
 
-  claim draft.strand == old draft.strand and draft.span == old draft.span
+  claim draft.strand == old draft.strand and draft.span_edited_at == old draft.span_edited_at
+  claim draft.span == if self is :span(span) { span } else { old draft.span }
   claim draft.start == if self is :start(position) { position } else { old draft.start }
   claim draft.stop == if self is :stop(position) { position } else { old draft.stop }
 
@@ -68,6 +71,7 @@ pub fn Step.apply(self, edit draft: Layout) {
     :merge(id, next) => merge(edit draft, id, next)
     :start(position) => draft.start = position
     :stop(position) => draft.stop = position
+    :span(span) => draft.span = span
   }
 }
 
