@@ -1,5 +1,6 @@
 // Taking back a range of revisions. What they did is the difference between the models on each side
 // of them. An exon is marked whenever it's touched, so it's in both only if they left it alone.
+// The same goes for the span.
 import ./gene { Gene }
 import ./layout { Exon, ExonId, Layout, Revision }
 import ./refusal { Refusal }
@@ -19,7 +20,13 @@ fn Undo.takes_back(self, exon: Exon) -> Bool {
 // Whether the revisions touched or removed this exon of the earlier model.
 fn Undo.restores(self, exon: Exon) -> Bool { not @after.layout.exons.has(exon) }
 
-// Refuses the undo if one of its exons has been touched or removed since.
+// Whether any of the revisions set the span.
+fn Undo.restores_span(self) -> Bool {
+  @before.layout.span_edited_at != @after.layout.span_edited_at
+}
+
+// Refuses the undo if one of its exons has been touched or removed since, or the span that it would
+// restore has been set again.
 pub fn Undo.check_conflicts(self, latest: Gene) {
   claim succeeds == undo_rules.is_free_of_conflicts(latest, self)
   claim if fails refusal { undo_rules.is_conflict(refusal, latest, self) }
@@ -30,6 +37,10 @@ pub fn Undo.check_conflicts(self, latest: Gene) {
       else fail Refusal.merged_away(exon.id)
 
     if now != exon { fail Refusal.conflict(now.id, now.edited_at) }
+  }
+
+  if @restores_span() and latest.layout.span_edited_at != @after.layout.span_edited_at {
+    fail Refusal.span_conflict(latest.layout.span_edited_at)
   }
 }
 
@@ -104,7 +115,7 @@ fn Undo.going_up_to(self, stays: Exon) -> Exon? {
   if @restores(to) and @takes_back(from) { to } else { none }
 }
 
-// The layout that the undo asks for, with its exons marked with `revision`.
+// The layout that the undo asks for, with all that it restores marked with `revision`.
 pub fn Undo.draft(self, latest: Gene, revision: Revision) -> Layout {
   proved require undo_rules.is_free_of_conflicts(latest, self), revision == latest.revision + 1
   claim undo_rules.is_undone(result, latest, self)
@@ -140,5 +151,10 @@ pub fn Undo.draft(self, latest: Gene, revision: Revision) -> Layout {
   draft.exons.sort_by(exon => exon.span.low)
   if earlier.start != later.start { draft.start = earlier.start }
   if earlier.stop != later.stop { draft.stop = earlier.stop }
+  if @restores_span() {
+    draft.span = earlier.span
+    draft.span_edited_at = revision
+  }
+
   draft
 }

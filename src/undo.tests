@@ -1,6 +1,6 @@
 import sim
 import ./genome { Genome }
-import ./helpers { abc_requests, ask, genome_after }
+import ./helpers { abc_requests, ask, genome_after, utr_requests }
 import ./reference { Proposal, Reference, verdict_of }
 
 // Returns the new revision, start, stop and exons, or else the refusal, which must change nothing.
@@ -107,6 +107,40 @@ test "an undo can't take a gene past 1,000 exons" {
   ])
   expect revise(edit genome, "UNDO big 2") == "ERR too-many-exons"
   expect revise(edit genome, "UNDO big 2-3").starts_with("r4 1 3 1:1-9:0 2:11-19:0 1002:21-29:0 4:")
+}
+
+test "an undo takes back the span that its revisions set" {
+  var genome = genome_after(utr_requests)
+  expect ask(edit genome, "UNDO utr 5")
+    == "OK utr 6 chr2 + 51-900 151 560 1:51-200:0 2:301-400:2 3:501-700:0"
+  expect ask(edit genome, "UNDO utr 2-6")
+    == "OK utr 7 chr2 + 101-600 151 560 1:101-200:0 2:301-400:2 3:501-600:0"
+}
+
+test "an undo of a span alone touches no exon, and counts as setting the span" {
+  var genome = genome_after(abc_requests + ["EDIT abc 3 span {each("1-900", "1-1000")}"])
+  expect revise(edit genome, "EDIT abc 3 move 1 91-200").starts_with("r5 ")
+  expect ask(edit genome, "UNDO abc 4")
+    == "OK abc 6 chr1 + 1-1000 151 620 1:91-200:0 2:301-310:2 4:341-400:0 3:501-650:0"
+  expect ask(edit genome, "HISTORY abc 3") == "OK 3 4: 5:1 6:"
+  expect revise(edit genome, each("UNDO abc 4", "EDIT abc 5 span 1-800"))
+    == "ERR conflict the span was edited in revision 6"
+}
+
+test "an undo keeps a later span if its own revisions didn't set one" {
+  var genome = genome_after(abc_requests + ["EDIT abc 3 span 1-900"])
+  expect ask(edit genome, "UNDO abc 2-3")
+    == "OK abc 5 chr1 + 1-900 151 560 1:101-200:0 2:301-400:2 3:501-600:0"
+  expect ask(edit genome, "EDIT abc 4 span 1-800").starts_with("OK abc 6 chr1 + 1-800 ")
+}
+
+// It can't overwrite a later span, or leave an exon beyond the one that it ends with.
+test undo_first {
+  "span 1-2000 / span 1-3000"                 => "ERR conflict the span was edited in revision 3"
+  "span 1-2000 / span 1-2000"                 => "ERR conflict the span was edited in revision 3"
+  "span 1-1000; move 3 301-401 / span 1-3000" => "ERR conflict the span was edited in revision 3"
+  "span 1-2000 / move 4 501-1001"             => "ERR outside exon 4 isn't within the gene"
+  "move 4 501-550 / span 1-599"               => "ERR outside exon 4 isn't within the gene"
 }
 
 fn ask_abc(line: Str) -> Text {

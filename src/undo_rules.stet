@@ -6,8 +6,8 @@ import ./refusal { Refusal }
 import ./rules { has_exon }
 import ./undo { Undo }
 
-// ## Which exons are an undo's
-// history.stet proves that these are the exons of the revisions that it names.
+// ## What an undo takes back
+// history.stet proves that this is the work of the revisions that it names.
 
 // The revisions left the exon like this.
 pub spec fn is_taken_back(undo: Undo, exon: Exon) -> Bool {
@@ -17,6 +17,11 @@ pub spec fn is_taken_back(undo: Undo, exon: Exon) -> Bool {
 // The exon was like this until the revisions touched or removed it.
 pub spec fn is_restored(undo: Undo, exon: Exon) -> Bool {
   undo.before.layout.exons.has(exon) and not undo.after.layout.exons.has(exon)
+}
+
+// The revisions set the span, even if it ended up where it began.
+pub spec fn restores_span(undo: Undo) -> Bool {
+  undo.before.layout.span_edited_at != undo.after.layout.span_edited_at
 }
 
 // ## What an undo asks for
@@ -41,14 +46,17 @@ pub spec fn is_restored_as(exon: Exon, latest: Gene, undo: Undo, at: Int) -> Boo
     and Int(exon.id) == if has_exon(undo.after.layout, was.id) { Int(was.id) } else { new_id }
 }
 
-// `layout` has the exons that are restored, those that stay and no others, sorted. The start and
-// the stop go back if the revisions moved them. This leaves the restored exons' phases open.
+// `layout` has the exons that are restored, those that stay and no others, sorted. The start, the
+// stop and the span go back if the revisions moved them. This leaves the restored exons' phases
+// open.
 pub spec fn is_undone(layout: Layout, latest: Gene, undo: Undo) -> Bool {
   now = latest.layout
   earlier = undo.before.layout
   later = undo.after.layout
   layout.strand == now.strand
-    and layout.span == now.span
+    and layout.span == (if restores_span(undo) { earlier.span } else { now.span })
+    and layout.span_edited_at
+      == (if restores_span(undo) { latest.revision + 1 } else { now.span_edited_at })
     and layout.start == (if earlier.start != later.start { earlier.start } else { now.start })
     and layout.stop == (if earlier.stop != later.stop { earlier.stop } else { now.stop })
     and layout.ids_used == now.ids_used + removed_among(undo, earlier.exons.size)
@@ -81,11 +89,15 @@ spec fn is_sorted(exons: [Exon]) -> Bool {
 
 // ## Whether it's accepted
 
-// Each exon that it takes back is still as the last of the revisions left it.
+// All that it takes back is still as the last of the revisions left it.
 pub spec fn is_free_of_conflicts(latest: Gene, undo: Undo) -> Bool {
-  every exon in undo.after.layout.exons {
+  not has_span_conflict(latest, undo) and every exon in undo.after.layout.exons {
     not is_taken_back(undo, exon) or latest.layout.exons.has(exon)
   }
+}
+
+spec fn has_span_conflict(latest: Gene, undo: Undo) -> Bool {
+  restores_span(undo) and latest.layout.span_edited_at != undo.after.layout.span_edited_at
 }
 
 // No exon would go back onto or past one that stays.
@@ -128,7 +140,7 @@ pub spec fn is_outcome(latest: Gene, undo: Undo, after: Gene) -> Bool {
 // What the refusal says is true. An undo that has several faults may be refused for any of them.
 pub spec fn is_reason(refusal: Refusal, latest: Gene, undo: Undo) -> Bool {
   match refusal {
-    :conflict(_, _) | :merged_away(_) => is_conflict(refusal, latest, undo)
+    :conflict(_, _) | :span_conflict(_) | :merged_away(_) => is_conflict(refusal, latest, undo)
     else => is_obstacle(refusal, latest, undo)
       or (is_free_of_conflicts(latest, undo) and any draft: Layout {
         is_undone(draft, latest, undo) and rules.is_flaw(refusal, draft, latest.revision + 1)
@@ -137,6 +149,10 @@ pub spec fn is_reason(refusal: Refusal, latest: Gene, undo: Undo) -> Bool {
 }
 
 pub spec fn is_conflict(refusal: Refusal, latest: Gene, undo: Undo) -> Bool {
+  if refusal is :span_conflict(revision) {
+    return has_span_conflict(latest, undo) and revision == latest.layout.span_edited_at
+  }
+
   any exon in undo.after.layout.exons {
     is_taken_back(undo, exon) and match refusal {
       :merged_away(id) => id == exon.id and not has_exon(latest.layout, id)
