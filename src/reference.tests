@@ -3,10 +3,8 @@
 // server.
 import sim
 
-const gene_size = 90
-
 pub data Piece { id: Int, low: Int, high: Int }
-pub data Version { pieces: List<Piece>, start: Int, stop: Int }
+pub data Version { pieces: List<Piece>, start: Int, stop: Int, span: (Int, Int) }
 
 pub type Change =
   | move(Int, Int, Int)
@@ -14,6 +12,7 @@ pub type Change =
   | merge(Int, Int)
   | start(Int)
   | stop(Int)
+  | span(Int, Int)
 
 pub data Proposal { base: Int, changes: List<Change> }
 
@@ -23,6 +22,7 @@ pub data Reference {
   sign: Text,
   versions: List<Version>,     // Revision n is at n - 1.
   edit_exons: List<Set<Int>>,  // So are the exons of the edit that made it.
+  span_edits: List<Bool>,      // And whether that edit set the span.
   last_id: Int,
   order: List<Int>,  // Every id so far, in the order that their exons have to keep.
 }
@@ -32,8 +32,9 @@ pub fn Reference.new(sign: Str) -> Reference {
   (start, stop) = if sign == "+" { (27, 62) } else { (62, 27) }
   Reference {
     sign,
-    versions: [Version { pieces, start, stop }],
+    versions: [Version { pieces, start, stop, span: (1, 90) }],
     edit_exons: [Set()],
+    span_edits: [false],
     last_id: 5,
     order: [1, 2, 3, 4, 5],
   }
@@ -42,8 +43,10 @@ pub fn Reference.new(sign: Str) -> Reference {
 pub fn Reference.create_line(self) -> Text {
   first = @versions[0]
   exons = first.pieces.map(piece => "{piece.low}-{piece.high}").join(" ")
-  "CREATE abc chr1 {@sign} 1-{gene_size} {first.start} {first.stop} {exons}"
+  "CREATE abc chr1 {@sign} {first.places()} {exons}"
 }
+
+fn Version.places(self) -> Text { "{@span.0}-{@span.1} {@start} {@stop}" }
 
 pub fn Proposal.line(self) -> Text {
   steps = @changes.map(change => match change {
@@ -52,6 +55,7 @@ pub fn Proposal.line(self) -> Text {
     :merge(id, next) => "merge {id} {next}"
     :start(position) => "start {position}"
     :stop(position) => "stop {position}"
+    :span(low, high) => "span {low}-{high}"
   })
 
   "EDIT abc {@base} {steps.join("; ")}"
@@ -75,7 +79,7 @@ pub fn Reference.reply(self) -> Text { @reply_at(@revision()) }
 pub fn Reference.reply_at(self, revision: Int) -> Text {
   now = @versions[revision - 1]
   exons = now.pieces.map(piece => "{piece.id}:{piece.low}-{piece.high}:{@phase(now, piece)}")
-  "OK abc {revision} chr1 {@sign} 1-{gene_size} {now.start} {now.stop} {exons.join(" ")}"
+  "OK abc {revision} chr1 {@sign} {now.places()} {exons.join(" ")}"
 }
 
 pub fn Reference.history(self, after: Int) -> Text {
@@ -95,12 +99,15 @@ pub fn Reference.judge(edit self, proposal: Proposal) -> Verdict {
   var exons = exons_of(proposal, now) else return :rejected
   if @edit_exons[proposal.base..].any(other => other.has_any(exons)) { return :rejected }
 
+  sets_span = proposal.changes.any(change => change is :span(_, _))
+  if sets_span and @span_edits[proposal.base..].has(true) { return :rejected }
+
   var next = now, last_id = @last_id
   for change in proposal.changes {
     if not apply(edit next, change, edit last_id) { return :rejected }
   }
 
-  if not @is_well_formed(next) { return :rejected }
+  if not @is_well_formed(next) or not ids_outside(next).is_empty() { return :rejected }
 
   for id in @last_id + 1..=last_id { exons.add(id) }
 
@@ -116,6 +123,7 @@ pub fn Reference.judge(edit self, proposal: Proposal) -> Verdict {
 
   @versions.push(next)
   @edit_exons.push(exons)
+  @span_edits.push(sets_span)
   @last_id = last_id
   :accepted(@reply())
 }
@@ -137,6 +145,11 @@ pub fn Reference.judge_undo(edit self, first: Int, last: Int, reply: Str) -> Boo
     return clashes.any(id => reply.starts_with("ERR conflict exon {id} "))
   }
 
+  sets_span = @span_edits[first - 1..last].has(true)
+  if sets_span and @span_edits[last..].has(true) {
+    return reply.starts_with("ERR conflict the span ")
+  }
+
   then = copy @versions[first - 2]
   now = copy @versions[@revision() - 1]
   var draft = self, next = now
@@ -156,12 +169,17 @@ pub fn Reference.judge_undo(edit self, first: Int, last: Int, reply: Str) -> Boo
   next.pieces.sort_by(piece => draft.place_of(piece.id))
   if @versions[first - 1..last].any(each => each.start != then.start) { next.start = then.start }
   if @versions[first - 1..last].any(each => each.stop != then.stop) { next.stop = then.stop }
-  if not @is_well_formed(next) {
-    return last < @revision() and reply.starts_with("ERR overlap ")
+  if sets_span { next.span = then.span }
+
+  var refusals = ids_outside(next).map(id => "ERR outside exon {id} ")
+  if not @is_well_formed(next) { refusals.push("ERR overlap ") }
+  if not refusals.is_empty() {
+    return last < @revision() and refusals.any(refusal => reply.starts_with(refusal))
   }
 
   draft.versions.push(next)
   draft.edit_exons.push(exons)
+  draft.span_edits.push(sets_span)
   self = draft
   reply == @reply() and next.pieces.all(piece => {
     exons.has(piece.id)
@@ -179,6 +197,7 @@ fn exons_of(proposal: Proposal, version: Version) -> Set<Int>? {
       :merge(id, next) => ids.extend([id, next])
       :start(position) => ids.extend(ids_between(version, version.start, position))
       :stop(position) => ids.extend(ids_between(version, version.stop, position))
+      :span(_, _) => {}
     }
   }
 
@@ -212,6 +231,7 @@ fn apply(edit version: Version, change: Change, edit last_id: Int) -> Bool {
     }
     :start(position) => version.start = position
     :stop(position) => version.stop = position
+    :span(low, high) => version.span = (low, high)
   }
 
   true
@@ -221,10 +241,15 @@ fn Reference.is_well_formed(self, version: Version) -> Bool {
   exonic = version.pieces.flat_map(bases)
   exonic.is_sorted()
     and Set.of(exonic).size == exonic.size
-    and exonic.all(base => 1 <= base <= gene_size)
     and exonic.has(version.start)
     and exonic.has(version.stop)
     and not @is_upstream(version.stop, version.start)
+}
+
+fn ids_outside(version: Version) -> List<Int> {
+  (low, high) = version.span
+  outside = version.pieces.filter(piece => not bases(piece).all(base => low <= base <= high))
+  outside.map(piece => piece.id)
 }
 
 fn Reference.is_upstream(self, base: Int, other: Int) -> Bool {
@@ -260,8 +285,8 @@ pub fn Proposal.draw_jump(base: Int, seen: Version) -> Proposal {
   pieces = seen.pieces
   at = Sim.below(pieces.size)
   end = if at + 1 < pieces.size and Sim.below(4) == 0 { at + 1 } else { at }
-  from = (pieces.get(at - 1)?.high else 0) + 1
-  to = (pieces.get(end + 1)?.low else gene_size + 1) - 1
+  from = (pieces.get(at - 1)?.high else seen.span.0 - 1) + 1
+  to = (pieces.get(end + 1)?.low else seen.span.1 + 1) - 1
   size = (pieces[at..end + 1].flat_map(bases).size - 1) % 3 + 1
   low = from + Sim.below(to - from + 2 - size)
 
@@ -278,10 +303,12 @@ pub fn Proposal.draw_from(reply: Str) -> Proposal {
     Piece { id: numbers[0], low: numbers[1], high: numbers[2] }
   })
 
+  ends = words[5].split('-').map(number)
   Proposal.draw(number(words[2]), Version {
     pieces,
     start: number(words[6]),
     stop: number(words[7]),
+    span: (ends[0], ends[1]),
   })
 }
 
@@ -291,11 +318,18 @@ fn draw_change(seen: Version) -> Change {
   at = Sim.below(seen.pieces.size)
   Piece { id, low, high } = seen.pieces[at]
   inside = low + Sim.below(high - low + 1)
-  match Sim.below(7) {
+  match Sim.below(9) {
     0 => :split(id, inside, inside + sim.one_of([0, 2, 2]))
     1 => :merge(id, seen.pieces[(at + 1) % seen.pieces.size].id)
     2 => :start(sim.one_of([inside, nudge(seen.start)]))
     3 => :stop(sim.one_of([inside, nudge(seen.stop)]))
+    4 | 5 => {
+      // It's often right at the outermost exons, where it's in the way of a move or an undo.
+      lowest = sim.one_of([seen.span.0, seen.pieces[0].low])
+      highest = sim.one_of([seen.span.1, seen.pieces[seen.pieces.size - 1].high])
+      ends = [nudge(lowest), nudge(highest)].sorted()
+      :span(ends[0], ends[1])
+    }
     else => {
       ends = [nudge(low), nudge(high)].sorted()
       :move(id, ends[0], ends[1])
