@@ -6,6 +6,7 @@ import server/scenarios {
   checkpoint, close, kill, power_loss, send_sigterm, set_disk_fault, start, wait, write_bytes,
   write_bytes_until,
 }
+import ./helpers { utr_requests }
 import ./reference { Proposal, Reference, verdict_of }
 
 fn with_server(scenario: fn()) {
@@ -124,6 +125,31 @@ test "the past reads the same after a crash, and after a clean stop" with scenar
       expect send(name, "HISTORY rev\n") == "OK 100 2:2 3:1 4:1 5:2 {entries[..96].join(" ")}\n"
       expect send(name, "HISTORY rev 101\n") == "OK 49 {entries[96..].join(" ")}\n"
       expect send_many(name, 145, at => "GET rev {at + 6}") == answers
+    }
+  })
+}
+
+test "a new span is told to the other clients, and is kept across restarts" with scenarios {
+  with_server(() => {
+    _ = send_many("ann", 2, at => utr_requests[at])
+    _ = send("bo", "GET utr\n")
+    third = "OK utr 3 chr2 + 51-900 151 560 1:51-200:0 2:301-400:2 3:501-600:0\n"
+    expect send("ann", "EDIT utr 2 span 51-900\n") == third
+    expect receive("bo") == "CHANGED utr 3 chr2\n"
+
+    _ = send_many("ann", 2, at => utr_requests[at + 3])
+    _ = send("ann", "UNDO utr 5\nUNDO utr 2-6\n")
+    _ = send("ann", "CREATE minus chr2 - 1-1000 560 151 101-200 301-400 501-600\n")
+    _ = send("ann", "EDIT minus 1 split 2 311-340\nEDIT minus 1 span 101-600\n")
+
+    for name in ["after-crash", "after-stop"] {
+      if name == "after-crash" { kill() } else { send_sigterm() }
+      start([])
+      expect send(name, "GET utr 3\n") == third
+      expect send(name, "GET minus\n")
+        == "OK minus 3 chr2 - 101-600 560 151 1:101-200:1 2:301-310:0 4:341-400:0 3:501-600:0\n"
+      expect send(name, "EDIT utr 6 span 51-900\n")
+        == "ERR conflict the span was edited in revision 7\n"
     }
   })
 }
@@ -465,6 +491,35 @@ test "of curators who edit one exon at once, exactly one succeeds" with scenario
     answers = arrived.filter_map(reply_in).sorted()
     expect answers[..2] == List.filled(2, "ERR conflict exon 1 was edited in revision 2")
     expect send("last", "GET abc\n") == "{answers[2]}\n"
+  })
+}
+
+test "of curators who set the span at once, exactly one succeeds" with scenarios {
+  with_server(() => {
+    _ = send("first", create_abc)
+    arrived = simulate(only: [], () => {
+      tasks.map_index(3, i => exchange("curator-{i}", "EDIT abc 1 span 1-{900 + i}"))
+    })
+
+    answers = arrived.filter_map(reply_in).sorted()
+    expect answers[..2] == List.filled(2, "ERR conflict the span was edited in revision 2")
+    expect send("last", "GET abc\n") == "{answers[2]}\n"
+  })
+}
+
+test "whatever fails, a span that's sent again is applied once" with scenarios {
+  with_server(() => {
+    _ = send("first", create_abc)
+    line = "EDIT abc 1 span 1-2000"
+    arrived = simulate(() => exchange("curator", line))
+
+    power_loss()
+    start([])
+    widened = new_abc.replace("abc 1", "abc 2").replace("1-1000", "1-2000")
+    if reply_in(arrived) == widened.trim() { expect send("reader", "GET abc\n") == widened }
+
+    _ = exchange("reader", line)
+    expect send("reader", "GET abc 1\nGET abc\n") == new_abc + widened
   })
 }
 

@@ -100,6 +100,19 @@ fn try_largest_history(port: net.Port) {
   check_start(client.reply(), first)
 }
 
+// Sends the most span steps that fit in a line to a gene with the most exons, and undoes them.
+fn try_longest_span_edit(port: net.Port) {
+  var client = Client.new(port)
+  exons = List.filled_by(1000, at => big_exon(at + 1, 0)).join(" ")
+  first = client.ask("CREATE wide chr2 + 1-1000000000000 {far + 100} {far + 102} {exons}")
+  span = "{far + 100}-{far + 100_029}"
+  narrowed = first.replace("wide 1 chr2 + 1-1000000000000", "wide 2 chr2 + {span}")
+  check_start(client.ask("EDIT wide 1 {"span 1-1;".repeat(7277)}span {span}"), narrowed)
+  check_start(client.ask("UNDO wide 2"), first.replace("wide 1", "wide 3"))
+  check_start(client.ask("GET wide 2"), narrowed)
+  check_start(client.ask("HISTORY wide"), "OK 2 2: 3:")
+}
+
 // A client that never reads is disconnected, and what it did get has no gaps.
 fn try_stalled_listener(port: net.Port) {
   name = "n".repeat(64)
@@ -141,6 +154,7 @@ fn main() {
   try_largest_requests(port)
   try_many_curators(port)
   try_largest_history(port)
+  try_longest_span_edit(port)
   try_stalled_listener(port)
   try_half_close(port)
 
