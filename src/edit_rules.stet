@@ -229,6 +229,33 @@ pub spec fn is_reason(refusal: Refusal, gene: Gene, base: Revision, steps: [Step
   }
 }
 
+// ## An edit that only changes the span
+
+pub proof fn a_span_changes_nothing_else(before: Gene, base: Revision, steps: [Step], after: Gene) {
+  require follows_steps(before, steps, after), does_no_harm(before, base, steps, after)
+  require every step in steps { step is :span(_) }
+  claim after.layout.exons == before.layout.exons
+  claim after.layout.start == before.layout.start and after.layout.stop == before.layout.stop
+
+  spans_leave_the_exons(marked(before, steps), steps)
+  prove marked(before, steps).exons == before.layout.exons
+}
+
+// It's accepted exactly if the exons fit and its curator has seen the span, whoever has edited
+// them.
+pub proof fn a_span_ignores_work_on_exons(gene: Gene, base: Revision, span: Span) {
+  require base <= gene.revision
+  claim is_fair(gene, base, [:span(span)])
+    == (gene.layout.span_edited_at <= base and every exon in gene.layout.exons {
+      span.low <= exon.span.low and exon.span.high <= span.high
+    })
+
+  draft = Layout { ..marked(gene, [:span(span)]), span }
+  prove draft.exons == gene.layout.exons
+  prove after_steps(marked(gene, [:span(span)]), [:span(span)]) returns it and it == draft
+  prove rules.keeps_frame(draft, gene.revision + 1)
+}
+
 // ## Lemmas
 
 pub proof fn first_failure_is_final(draft: Layout, steps: [Step], count: Int) {
@@ -242,4 +269,12 @@ pub proof fn first_failure_is_final(draft: Layout, steps: [Step], count: Int) {
   if count < steps.size {
     first_failure_is_final(draft, steps[..steps.size - 1], count)
   }
+}
+
+proof fn spans_leave_the_exons(draft: Layout, steps: [Step]) {
+  require every step in steps { step is :span(_) }
+  claim after_steps(draft, steps) returns after and after.exons == draft.exons
+  decreases steps.size
+
+  if steps.size > 0 { spans_leave_the_exons(draft, steps[..steps.size - 1]) }
 }

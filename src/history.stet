@@ -1,6 +1,6 @@
 // What follows for a gene's whole history from the claims about one edit or undo. The server judges
-// both by a mark on each exon, and these proofs show that the marks are as good as a record of
-// every edit. Here an undo is one kind of edit.
+// both by a mark on each exon and on the span, and these proofs show that the marks are as good as
+// a record of every edit. Here an undo is one kind of edit.
 import ./coordinates { Position }
 import ./edit_rules { does_no_harm, is_touched, names }
 import ./gene { Gene }
@@ -103,6 +103,24 @@ pub proof fn coding_ends_arent_overwritten(
   }
 }
 
+pub spec fn sets_span(accepted: Accepted) -> Bool {
+  match accepted.request {
+    :revise(_, steps) => edit_rules.sets_span(steps)
+    :undo(undo) => undo_rules.restores_span(undo)
+  }
+}
+
+// Nobody sets the span without having seen it set, whatever it has been set to since.
+pub proof fn spans_arent_overwritten(edits: [Accepted], earlier: Int, later: Int) {
+  require is_history(edits), was_unseen(edits, earlier, later)
+  claim not (sets_span(edits[earlier]) and sets_span(edits[later]))
+
+  models_descend(edits, edits.size)
+  prove descends(edits[earlier].after, edits[later].before)
+  set_span_is_marked(edits[earlier])
+  set_span_is_marked(edits[later])
+}
+
 // An edit that's sent again isn't accepted again, whatever was accepted in between.
 pub proof fn no_edit_is_accepted_twice(edits: [Accepted], earlier: Int, later: Int) {
   require is_history(edits), 0 <= earlier < later < edits.size
@@ -116,11 +134,15 @@ pub proof fn no_edit_is_accepted_twice(edits: [Accepted], earlier: Int, later: I
           stale_edits_are_disjoint(edits, earlier, later, id)
         :start(_) => coding_ends_arent_overwritten(edits, earlier, later, :start)
         :stop(_) => coding_ends_arent_overwritten(edits, earlier, later, :stop)
-        :span(_) => {}
+        :span(_) => spans_arent_overwritten(edits, earlier, later)
       }
       :undo(undo) => if undo.after.layout.exons.first_where(exon => is_taken_back(undo, exon))
           is some(exon) {
         stale_edits_are_disjoint(edits, earlier, later, exon.id)
+      } else {
+        prove is_sound(edits[earlier]) and was_touched(undo.before, undo.after)
+        prove undo_rules.restores_span(undo)
+        spans_arent_overwritten(edits, earlier, later)
       }
     }
   }
@@ -175,6 +197,20 @@ pub proof fn a_range_changes_just_its_exons(edits: [Accepted], first: Int, last:
   }
 }
 
+// Likewise, an undo restores the span exactly if one of its revisions set that.
+pub proof fn a_range_changes_the_span_if_it_set_it(edits: [Accepted], first: Int, last: Int) {
+  require is_history(edits), 0 <= first <= last < edits.size
+  claim undo_rules.restores_span(Undo { before: edits[first].before, after: edits[last].after })
+    == any at in first..=last { sets_span(edits[at]) }
+  decreases last
+
+  models_descend(edits, edits.size)
+  set_span_is_marked(edits[last])
+  if first < last {
+    a_range_changes_the_span_if_it_set_it(edits, first, last - 1)
+  }
+}
+
 // ## Lemmas
 
 spec fn position_of(gene: Gene, end: CodingEnd) -> Position {
@@ -201,10 +237,15 @@ spec fn descends(earlier: Gene, later: Gene) -> Bool {
         exon.edited_at > earlier.revision
       }
     })
-    and (earlier == later
-      or (earlier.revision < later.revision
-        and (any exon in earlier.layout.exons { not later.layout.exons.has(exon) })
-        and (any exon in later.layout.exons { not earlier.layout.exons.has(exon) })))
+    and (rules.has_same_span(earlier.layout, later.layout)
+      or later.layout.span_edited_at > earlier.revision)
+    and (earlier == later or (earlier.revision < later.revision and was_touched(earlier, later)))
+}
+
+spec fn was_touched(earlier: Gene, later: Gene) -> Bool {
+  later.layout.span_edited_at > earlier.revision
+    or ((any exon in earlier.layout.exons { not later.layout.exons.has(exon) })
+      and (any exon in later.layout.exons { not earlier.layout.exons.has(exon) }))
 }
 
 // The edit is as claimed, and if it's an undo, its models are two of the gene's.
@@ -262,15 +303,18 @@ proof fn one_edit_descends(it: Accepted) {
 
   match it.request {
     :revise(_, steps) => {
-      prove any exon in it.before.layout.exons {
+      prove sets_span(it) or any exon in it.before.layout.exons {
         edit_rules.touches(steps[0], exon, it.before.layout)
       }
     }
     :undo(undo) => {
       undo_marks_its_exons(it.before, undo, it.after)
-      prove any exon in undo.after.layout.exons { is_taken_back(undo, exon) }
-      prove any exon in undo.before.layout.exons { is_restored(undo, exon) }
-      prove any exon in it.after.layout.exons { exon.edited_at == it.after.revision }
+      if not sets_span(it) {
+        prove any exon in undo.after.layout.exons { is_taken_back(undo, exon) }
+        prove any exon in undo.before.layout.exons { is_restored(undo, exon) }
+        prove any exon in it.after.layout.exons { exon.edited_at == it.after.revision }
+      }
+
       prove every exon in it.after.layout.exons {
         if it.before.layout.exons.has(exon) {
           not is_passed(exon, it.before.layout.start, it.after.layout.start)
@@ -372,6 +416,16 @@ proof fn others_are_unchanged(it: Accepted, exon: Exon) {
   claim it.before.layout.exons.has(exon) == it.after.layout.exons.has(exon)
 
   rules.exons_are_apart(it.after.layout)
+}
+
+proof fn set_span_is_marked(it: Accepted) {
+  require is_sound(it)
+  claim if sets_span(it) {
+    it.before.layout.span_edited_at <= base_of(it)
+      and it.after.layout.span_edited_at == it.after.revision
+  } else {
+    rules.has_same_span(it.before.layout, it.after.layout)
+  }
 }
 
 spec fn is_end_marked_since(gene: Gene, end: CodingEnd, revision: Int) -> Bool {

@@ -1,6 +1,7 @@
 // Taking back a range of revisions. What they did is the difference between the models on each side
 // of them. An exon is marked whenever it's touched, so it's in both only if they left it alone.
 // The same goes for the span.
+import ./coordinates { Span }
 import ./gene { Gene }
 import ./layout { Exon, ExonId, Layout, Revision }
 import ./refusal { Refusal }
@@ -21,9 +22,9 @@ fn Undo.takes_back(self, exon: Exon) -> Bool {
 fn Undo.restores(self, exon: Exon) -> Bool { not @after.layout.exons.has(exon) }
 
 // Whether any of the revisions set the span.
-fn Undo.restores_span(self) -> Bool {
-  @before.layout.span_edited_at != @after.layout.span_edited_at
-}
+fn Undo.restores_span(self) -> Bool { marked_span(@before) != marked_span(@after) }
+
+fn marked_span(gene: Gene) -> (Span, Revision) { (gene.layout.span, gene.layout.span_edited_at) }
 
 // Refuses the undo if one of its exons has been touched or removed since, or the span that it would
 // restore has been set again.
@@ -39,7 +40,7 @@ pub fn Undo.check_conflicts(self, latest: Gene) {
     if now != exon { fail Refusal.conflict(now.id, now.edited_at) }
   }
 
-  if @restores_span() and latest.layout.span_edited_at != @after.layout.span_edited_at {
+  if @restores_span() and marked_span(latest) != marked_span(@after) {
     fail Refusal.span_conflict(latest.layout.span_edited_at)
   }
 }

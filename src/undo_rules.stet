@@ -21,7 +21,7 @@ pub spec fn is_restored(undo: Undo, exon: Exon) -> Bool {
 
 // The revisions set the span, even if it ended up where it began.
 pub spec fn restores_span(undo: Undo) -> Bool {
-  undo.before.layout.span_edited_at != undo.after.layout.span_edited_at
+  not rules.has_same_span(undo.before.layout, undo.after.layout)
 }
 
 // ## What an undo asks for
@@ -97,7 +97,7 @@ pub spec fn is_free_of_conflicts(latest: Gene, undo: Undo) -> Bool {
 }
 
 spec fn has_span_conflict(latest: Gene, undo: Undo) -> Bool {
-  restores_span(undo) and latest.layout.span_edited_at != undo.after.layout.span_edited_at
+  restores_span(undo) and not rules.has_same_span(latest.layout, undo.after.layout)
 }
 
 // No exon would go back onto or past one that stays.
@@ -194,6 +194,7 @@ pub proof fn undoing_up_to_the_latest_breaks_no_rule(undo: Undo, refusal: Refusa
 pub proof fn undoing_up_to_the_latest_goes_back(undo: Undo, layout: Layout) {
   require is_undone(layout, undo.after, undo)
   claim layout.start == undo.before.layout.start and layout.stop == undo.before.layout.stop
+  claim layout.span == undo.before.layout.span
   claim rules.have_same_spans(layout.exons, undo.before.layout.exons)
 
   earlier = undo.before.layout.exons
