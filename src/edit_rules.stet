@@ -252,7 +252,6 @@ pub proof fn a_span_ignores_work_on_exons(gene: Gene, base: Revision, span: Span
 
   draft = Layout { ..marked(gene, [:span(span)]), span }
   prove draft.exons == gene.layout.exons
-  prove after_steps(marked(gene, [:span(span)]), [:span(span)]) returns it and it == draft
   prove rules.keeps_frame(draft, gene.revision + 1)
 }
 

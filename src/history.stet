@@ -116,8 +116,10 @@ pub proof fn spans_arent_overwritten(edits: [Accepted], earlier: Int, later: Int
   claim not (sets_span(edits[earlier]) and sets_span(edits[later]))
 
   models_descend(edits, edits.size)
-  prove descends(edits[earlier].after, edits[later].before)
+
+  // The earlier one leaves a mark that's after the later one's base, and marks never go down.
   set_span_is_marked(edits[earlier])
+  prove descends(edits[earlier].after, edits[later].before)
   set_span_is_marked(edits[later])
 }
 
@@ -169,7 +171,6 @@ pub proof fn other_work_is_kept(edits: [Accepted], at: Int, exon: Exon) {
   prove is_sound(edits[at]) and descends(edits[at].before, edits[at].after)
   if has_among_its_exons(edits[at], exon.id) {
     its_exon_was_seen(edits[at], exon.id)
-    rules.exons_are_apart(edits[at].before.layout)
   } else {
     others_are_unchanged(edits[at], exon)
   }
@@ -277,7 +278,6 @@ proof fn models_descend(edits: [Accepted], count: Int) {
     models_descend(edits, count - 1)
     it = edits[count - 1]
     one_edit_descends(it)
-    descends_from_itself(it.before)
     prove every from in 0..count - 1 {
       descends(edits[from].before, it.after) and descends(edits[from].after, it.after)
     } by {
@@ -285,8 +285,6 @@ proof fn models_descend(edits: [Accepted], count: Int) {
     }
   }
 }
-
-proof fn descends_from_itself(gene: Gene) { claim descends(gene, gene) }
 
 proof fn descent_is_transitive(first: Gene, second: Gene, third: Gene) {
   require descends(first, second), descends(second, third)
@@ -443,8 +441,6 @@ proof fn moved_end_is_marked(it: Accepted, end: CodingEnd) {
       prove every exon in it.before.layout.exons {
         if holds_end(exon, it.before, end) { is_touched(exon, steps, it.before.layout) }
       }
-
-      prove any exon in it.before.layout.exons { holds_end(exon, it.before, end) }
     }
     :undo(undo) => if undo.after.layout.exons.first_where(each => holds_end(each, undo.after, end))
         is some(from) {

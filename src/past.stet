@@ -107,8 +107,7 @@ fn replaced_exons(before: Gene, after: Gene) -> List<Exon> {
   earlier = before.layout.exons
   later = after.layout.exons
   var replaced = List<Exon>(), next = 0
-  for at, exon in earlier {
-    invariant replaced == earlier[..at].filter(each => not later.has(each))
+  for exon in earlier {
     invariant 0 <= next <= later.size
 
     while next < later.size and later[next].span.low < exon.span.low {
@@ -258,7 +257,6 @@ fn Past.layout_after(self, latest: Gene, count: Size) -> Layout {
 
   var layout = latest.layout
   for at in reverse count..end {
-    invariant rules.has_same_span(layout, latest.layout)
     invariant every models: List<Gene> {
       if @keeps(models, latest) and (at < end or whole is none) {
         differs_only_in_span(layout, models[at].layout)

@@ -129,7 +129,6 @@ pub fn Undo.draft(self, latest: Gene, revision: Revision) -> Layout {
   draft.exons.retain(exon => not @takes_back(exon))
 
   for at, exon in earlier.exons {
-    invariant draft == Layout { ..latest.layout, exons: draft.exons, ids_used: draft.ids_used }
     invariant draft.ids_used == latest.layout.ids_used + undo_rules.removed_among(self, at)
     invariant undo_rules.has_undone_exons(draft.exons, latest, self, at)
     invariant rules.has_distinct_ids(draft)
