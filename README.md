@@ -1,15 +1,15 @@
 # Gene model curation server
 
-Curators connect over TCP and edit the exons of gene models together. Each edit names the revision that its curator last saw. The server accepts it if it shares no exon with a later edit and keeps the reading frame, saves it, and tells the other clients. Every revision is kept, and can be read or undone.
+Curators connect over TCP and edit the exons of gene models together. Each edit names the revision that its curator last saw. The server accepts it if it shares no exon with a later edit, overwrites no later span and keeps the reading frame, saves it, and tells the other clients. Every revision is kept, and can be read or undone.
 
     stet build
     tmp/main --listen 127.0.0.1:7000 --data data
 
-There's no sign-in or encryption, so listen only where everyone who can connect may edit. SIGTERM stops the server. After a crash, start the same build again before you upgrade. A build from before `UNDO` can't open data that this one has saved.
+There's no sign-in or encryption, so listen only where everyone who can connect may edit. SIGTERM stops the server. After a crash, start the same build again before you upgrade. A build from before the `span` step can't open data that this one has saved.
 
 The models are all in memory, and are saved together, so allow 4 MB for every 1,000 genes of ten exons.
 
-History is in memory too, and is never dropped. For each revision, allow 0.5 KB, and 0.25 KB more for each exon that it touches or removes and for every 100 exons in its gene. So 1,000 one-exon edits to ordinary genes need 0.8 MB, and 1,000 edits that each touch 1,000 exons need 250 MB. A long history doesn't slow a request, but requests wait while everything is saved, about 50 ms for a million one-exon revisions.
+History is in memory too, and is never dropped. For each revision, allow 0.5 KB, and 0.25 KB more for a span that it sets, for each exon that it touches or removes and for every 100 exons in its gene. So 1,000 one-exon edits to ordinary genes need 0.8 MB, and 1,000 edits that each touch 1,000 exons need 250 MB. A long history doesn't slow a request, but requests wait while everything is saved, about 50 ms for a million one-exon revisions.
 
 With less memory, the server may log that its state is too large to be saved whole, or run out as it saves and exit. No edit is lost, but the folder keeps growing, and you can't upgrade until you've restarted with more memory. Each client that stops reading can hold 2 MB more, and so can each that asks for the longest `HISTORY`.
 
@@ -34,6 +34,8 @@ Try it with `nc 127.0.0.1 7000`. The lines marked `>` are the client's.
     OK abc 4 chr1 + 1-1000 151 620 1:101-200:0 2:301-400:2 3:501-650:0
     > GET abc 2
     OK abc 2 chr1 + 1-1000 151 560 1:101-200:0 2:301-310:2 4:341-400:0 3:501-600:0
+    > EDIT abc 4 move 3 501-1200; span 101-1200
+    OK abc 5 chr1 + 101-1200 151 620 1:101-200:0 2:301-400:2 3:501-1200:0
 
 ## The protocol
 A request is one line, and gets one line back, in order. You can send several at once, if you read as you write.
@@ -57,14 +59,17 @@ An edit's steps are taken in order, and it's accepted or rejected whole.
 | `split id span` | Cuts an intron out of an exon. The higher part gets a new id | Both parts |
 | `merge id next-id` | Joins two neighbors, with the intron between them, under the first id | Both |
 | `start position`, `stop position` | Moves one end of the coding region | All from its old place to its new one |
+| `span low-high` | Gives the gene a new span, wider or narrower | None |
 
 An exon that an edit doesn't touch has to keep its phase. To change that on purpose, `move` it to where it already is.
 
-`HISTORY` gives each revision's exons, which are those that it touched, created or removed, by ascending id. Its reply can be over a megabyte. A gene that was saved before the server kept history has one from the revision that it had then.
+A `span` can stand alone, or go before or after other steps, and if there are several, the last one counts. The exons are checked against the span that the edit ends with. No other step changes it, so a `move` beyond it needs a `span` too. It doesn't conflict with work on the exons, but it does if the span has been edited since the edit's revision.
+
+`HISTORY` gives each revision's exons, which are those that it touched, created or removed, by ascending id. One with none is listed as `3:`. Its reply can be over a megabyte. A gene that was saved before the server kept history has one from the revision that it had then.
 
 `UNDO` takes back the revisions from `first` to `last`, as one new revision.
-- Each of their exons gets the ends that it had just before `first`. One that they created goes away, and one that they removed comes back under a new id, given from the lowest position up. If they moved the start or the stop, that goes back too. Everything else stays as it is in the latest model.
-- It counts as an edit that's based on `last`. Its exons are those of the revisions that still existed then, and those that it brings back. So it can conflict, it's checked and told to others like any edit, and it can itself be undone.
+- Each of their exons gets the ends that it had just before `first`. One that they created goes away, and one that they removed comes back under a new id, given from the lowest position up. If they moved the start or the stop, or set the span, that goes back too. Everything else stays as it is in the latest model.
+- It counts as an edit that's based on `last`. Its exons are those of the revisions that still existed then, and those that it brings back. If they set the span, so does the undo. So it can conflict, it's checked and told to others like any edit, and it can itself be undone.
 - A range that ends at the latest revision breaks no rule, so it's always a way back to an earlier model.
 
 After each accepted `CREATE`, `EDIT` or `UNDO`, every other client gets `CHANGED gene revision chromosome`, which can come between replies. `GET` the gene before you base an edit on that revision.
@@ -73,9 +78,9 @@ A rejection is `ERR`, a code, and perhaps a reason. If it's about an exon, the n
 
 | Code | Meaning |
 |-|-|
-| `conflict` | One of the edit's exons has been edited since its revision, or an accepted edit or undo has taken it away |
+| `conflict` | One of the edit's exons has been edited since its revision, or an accepted edit or undo has taken it away. Or it sets the span, and that has been edited since, as in `ERR conflict the span was edited in revision 3` |
 | `phase` | The frame breaks at this exon. It's the first one downstream that's untouched and would change phase, or else the one where the coding region would end mid-codon |
-| `outside`, `overlap`, `coding` | An exon would leave the gene or reach the next one, an undo would put one onto or past one that stays, or the start or the stop is misplaced |
+| `outside`, `overlap`, `coding` | An exon would lie beyond the gene's span or reach the next one, an undo would put one onto or past one that stays, or the start or the stop is misplaced |
 | `split`, `merge` | The intron isn't inside the exon, the exons aren't neighbors, or a step names an exon that an earlier step merges away. To join three, write `merge 1 2; merge 1 3` |
 | `exists`, `no-gene`, `no-exon`, `revision` | The name is taken, or there's no such gene, exon or revision. Revision 1 can't be undone |
 | `no-history` | The request needs a model from before the gene's history starts |
@@ -92,14 +97,15 @@ The proofs go from a parsed request to its answer and the models that it leaves.
 **Every saved model**
 - The exons are sorted, don't overlap and lie within the gene, and the start and the stop are in exons. Each phase is the coding length before its exon modulo three, and the total is a multiple of three. The server checks all this on each edit, undo and load, and on an earlier revision whenever it's read, and what's proved is that exactly the valid models pass.
 - No two exons have the same id, and an id that has gone never comes back. A load checks that they're distinct, too.
-- The gene's chromosome, strand and span never change.
+- The gene's chromosome and strand never change. An edit leaves the span that its last `span` step gives, or else the one that the gene had.
 - The checks on a load accept every gene that the server can make, and leave it as it was.
 
 **Each request**
 - A `CREATE` is accepted exactly if its name is free and its model is valid, and it saves that model.
-- An `EDIT` is accepted exactly if it's fair. That means that its gene, revision and exons exist, none of the exons that it touches has been touched since that revision, each step makes sense where it comes, and the result is a valid model in which no untouched exon has changed phase. The new model is what its steps say.
-- An `UNDO` is accepted exactly if the models on each side of its revisions are kept, none of its exons has been touched or removed since, none would go onto or past one that stays, and the result is a valid model in which no other exon has changed phase. The new model is what the protocol above says.
-- An `UNDO` of kept revisions that ends at the latest is always accepted, and gives the earlier exons' ends, start and stop again.
+- An `EDIT` is accepted exactly if it's fair. That means that its gene, revision and exons exist, none of the exons that it touches has been touched since that revision, nor has the span if it sets that, each step makes sense where it comes, and the result is a valid model in which no untouched exon has changed phase. The new model is what its steps say.
+- An edit that only has `span` steps leaves every exon, every phase, the start and the stop as they were. One such step is accepted exactly if its gene and revision exist, the exons lie within it and the span hasn't been edited since, whoever has edited the exons.
+- An `UNDO` is accepted exactly if the models on each side of its revisions are kept, none of its exons has been touched or removed since, nor has the span been edited if it sets that, no exon would go onto or past one that stays, and the result is a valid model in which no other exon has changed phase. The new model is what the protocol above says.
+- An `UNDO` of kept revisions that ends at the latest is always accepted, and gives the earlier exons' ends, start, stop and span again.
 - An exon that an edit or an undo doesn't touch keeps its id, ends, phase and number of coding bases. So does every exon that was edited after the revision that it's based on.
 - An accepted edit or undo raises its gene's revision by exactly one, and changes no other gene. A rejected request changes nothing.
 - The reason for a rejection is true, though a request with several faults may get any of them. A `conflict` is always with an accepted edit or undo, though an exon that an undo took away is called merged. If a request's only fault is the frame, the rejection names the first exon, in the direction of transcription, that's untouched and would change phase or that would end the coding region mid-codon.
@@ -109,14 +115,14 @@ The proofs go from a parsed request to its answer and the models that it leaves.
 
 **Any series of accepted edits to a gene, with undos among them** (src/history.stet)
 - A stale edit shares no exon with any edit accepted since its revision. That includes exons which those edits created or removed. Each edit's exons are found on the model that it was applied to.
-- Nobody moves the start or the stop without having seen its last move.
+- Nobody moves the start or the stop, or sets the span, without having seen the last edit that did.
 - An edit or an undo that's sent again is never accepted twice.
-- The exons that an undo takes back or restores are exactly those of the revisions that it names.
+- The exons that an undo takes back or restores are exactly those of the revisions that it names. It restores the span exactly if one of them set that.
 
 **Panics.** One would end the server, and the other proofs say nothing of a request that panics. No index or sum in src/ can cause one, short of a count that passes 2^56. There are also six explicit panics, which each say what they assume. One is for reading a revision from a history that the server didn't write, since a load doesn't check earlier revisions. Running out of memory and the libraries' own code aren't covered.
 
 ## What's only tested
 - Parsing requests, wording replies, and sending each reply to the client that asked.
 - Notices, slow clients, and the limits on connections.
-- Writing the models and their history to disk and reading them back, opening data from before there was any history, and recovery from crashes and disk faults. That includes that a restart goes on from the last accepted edit, which the proofs about the past and about a series of edits take as given.
+- Writing the models and their history to disk and reading them back, opening data from before there was any history or a span could change, and recovery from crashes and disk faults. That includes that a restart goes on from the last accepted edit, which the proofs about the past and about a series of edits take as given.
 - That concurrent curators' replies match some serial order of their edits and undos. This is compared with a plain version of the rules that shares nothing with the code or the proofs.
