@@ -92,37 +92,48 @@ A rejection is `ERR`, a code, and perhaps a reason. If it's about an exon, the n
 If you get `unknown` or no reply, it's safe to reconnect and send the same edit or undo. If it was saved, it conflicts with itself. Someone else's edit can cause the same conflict, so `GET` the gene to see which it was.
 
 ## What's proved
-The proofs go from a parsed request to its answer and the models that it leaves. They assume that the disk and the memory hold up, so they don't cover `unavailable`, which any request can get, or `unknown`, whose edit may have been saved. Their terms are in src/rules.stet, src/edit_rules.stet, src/undo_rules.stet and src/past_rules.stet.
+The proofs go from a parsed request to its answer and the models that it leaves. They assume that the disk and the memory hold up, so they don't cover `unavailable`, which any request can get, or `unknown`, whose edit may have been saved. They take it that a curator has seen the revision that their request names, and that a restart goes on from the last accepted edit. Restoring a backup breaks that, so curators must then `GET` their genes again. The proofs' terms are in src/rules.stet, src/edit_rules.stet, src/undo_rules.stet and src/past_rules.stet.
 
 **Every saved model**
-- The exons are sorted, don't overlap and lie within the gene, and the start and the stop are in exons. Each phase is the coding length before its exon modulo three, and the total is a multiple of three. The server checks all this on each edit, undo and load, and on an earlier revision whenever it's read, and what's proved is that exactly the valid models pass.
-- No two exons have the same id, and an id that has gone never comes back. A load checks that they're distinct, too.
+- It's valid. That means that it has at most 1,000 exons, which are sorted, don't overlap and lie within the gene. The start and the stop are in exons, and the stop isn't upstream of the start. Each phase is the coding length before its exon modulo three, and the total is a multiple of three.
+- The server checks that whenever it makes a model, reads one from disk or rebuilds an earlier revision. What's proved is that the check passes exactly the valid models.
+- No two exons have the same id, and an id that has gone never comes back.
 - The gene's chromosome and strand never change. An edit leaves the span that its last `span` step gives, or else the one that the gene had.
-- The checks on a load accept every gene that the server can make, and leave it as it was.
+- The checks at start-up accept every gene that the server can make, and leave it as it was.
 
 **Each request**
 - A `CREATE` is accepted exactly if its name is free and its model is valid, and it saves that model.
-- An `EDIT` is accepted exactly if it's fair. That means that its gene, revision and exons exist, none of the exons that it touches has been touched since that revision, nor has the span if it sets that, each step makes sense where it comes, and the result is a valid model in which no untouched exon has changed phase. The new model is what its steps say.
+- An `EDIT` gives the model that its steps describe. It's accepted exactly if:
+  - its gene, its revision and the exons that it names exist;
+  - none of its exons has been touched since that revision, nor has the span if it sets that;
+  - each split is inside its exon, each merge joins an exon to the next one, which begins after it ends, and no step names an exon that an earlier one merged away;
+  - the result is valid, and no untouched exon changes phase.
 - An edit that only has `span` steps leaves every exon, every phase, the start and the stop as they were. One such step is accepted exactly if its gene and revision exist, the exons lie within it and the span hasn't been edited since, whoever has edited the exons.
-- An `UNDO` is accepted exactly if the models on each side of its revisions are kept, none of its exons has been touched or removed since, nor has the span been edited if it sets that, no exon would go onto or past one that stays, and the result is a valid model in which no other exon has changed phase. The new model is what the protocol above says.
-- An `UNDO` of kept revisions that ends at the latest is always accepted, and gives the earlier exons' ends, start, stop and span again.
+- An `UNDO` gives the model that the protocol above describes. It's accepted exactly if:
+  - its revisions are in the gene's history, and so is the one before them;
+  - none of its exons has been touched or removed since the last of them, nor has the span been set if it restores that;
+  - no exon would go back onto or past one that stays;
+  - the result is valid, and no other exon changes phase.
+- An `UNDO` that ends at the latest revision is always accepted, if the revision before its first is kept. It gives the earlier model's exon ends, start, stop and span again.
 - An exon that an edit or an undo doesn't touch keeps its id, ends, phase and number of coding bases. So does every exon that was edited after the revision that it's based on.
 - An accepted edit or undo raises its gene's revision by exactly one, and changes no other gene. A rejected request changes nothing.
-- The reason for a rejection is true, though a request with several faults may get any of them. A `conflict` is always with an accepted edit or undo, though an exon that an undo took away is called merged. If a request's only fault is the frame, the rejection names the first exon, in the direction of transcription, that's untouched and would change phase or that would end the coding region mid-codon.
+- The reason for a rejection is true, though a request with several faults may get any of them. A `conflict` is always with an accepted edit or undo, though an exon that an undo took away is called merged.
+- A rejection can name an exon by the id that the request would have given it, as when the higher part of a split, or an exon that an undo brings back, would be `outside`. That id isn't in use yet, and may later go to another exon.
+- If a request's only fault is the frame, the rejection names the first exon, in the direction of transcription, that's untouched and would change phase or that would end the coding region mid-codon.
 - `GET` answers with the saved model. `LIST` answers with the right page of the chromosome's genes, oldest first, and their latest revisions.
 - The past never changes. Whatever requests follow, `GET` with a revision answers with the model that was answered then, and is refused only if that revision isn't kept or doesn't exist yet.
 - `HISTORY` answers with the right page of revisions. Each has the ids of the exons that it touched or removed, and the ids that it gave out.
 
 **Any series of accepted edits to a gene, with undos among them** (src/history.stet)
 - A stale edit shares no exon with any edit accepted since its revision. That includes exons which those edits created or removed. Each edit's exons are found on the model that it was applied to.
-- Nobody moves the start or the stop, or sets the span, without having seen the last edit that did.
+- Nobody moves the start without having seen the last edit that moved it. The same goes for the stop, and for the span.
 - An edit or an undo that's sent again is never accepted twice.
 - The exons that an undo takes back or restores are exactly those of the revisions that it names. It restores the span exactly if one of them set that.
 
-**Panics.** One would end the server, and the other proofs say nothing of a request that panics. No index or sum in src/ can cause one, short of a count that passes 2^56. There are also six explicit panics, which each say what they assume. One is for reading a revision from a history that the server didn't write, since a load doesn't check earlier revisions. Running out of memory and the libraries' own code aren't covered.
+**Panics.** One would end the server, and the other proofs say nothing of a request that panics. No index or sum in src/ can cause one, short of a count that passes 2^56. There are also six explicit panics, which each say what they assume. One is for reading a revision from a history that the server didn't write, since earlier revisions aren't checked at start-up. Running out of memory and the libraries' own code aren't covered.
 
 ## What's only tested
 - Parsing requests, wording replies, and sending each reply to the client that asked.
 - Notices, slow clients, and the limits on connections.
-- Writing the models and their history to disk and reading them back, opening data from before there was any history or a span could change, and recovery from crashes and disk faults. That includes that a restart goes on from the last accepted edit, which the proofs about the past and about a series of edits take as given.
+- Writing the models and their history to disk and reading them back, opening data from before there was any history or a span could change, and recovery from crashes and disk faults. That includes that a restart goes on from the last accepted edit.
 - That concurrent curators' replies match some serial order of their edits and undos. This is compared with a plain version of the rules that shares nothing with the code or the proofs.
