@@ -1,9 +1,5 @@
 # Notes
 
-## Open questions
-- **Do two changes to the span conflict with each other?** The ticket only says that `span` doesn't conflict with work on the exons. We answer `conflict` if the span has been edited since the request's revision. Otherwise it would overwrite a span that its curator hadn't seen (rule 1), and one that's sent again would be applied twice (rule 8).
-- **Does a `span` step that gives the same span count as a change?** We count it, as we do for an exon, so that it too can't be applied twice. So it conflicts with a colleague's `span`, and so does an undo of it.
-
 ## What must always hold
 1. My work is never overwritten by someone who hadn't seen it. An edit based on an older revision is accepted only if it shares no exon with any edit accepted since, and they don't both set the span.
 2. In every saved model, the exons are sorted, don't overlap and lie within the gene.
@@ -28,7 +24,8 @@
 - A new gene's exons get the ids 1, 2, 3 and so on, from the lowest position up.
 - "Before" follows transcription, so on the reverse strand it means the exons at higher positions.
 - A move can't take an exon past its neighbor, and a step can't name an exon that its own edit creates.
-- A step that changes nothing still touches its exons or the span, and its edit still raises the revision.
+- A step that changes nothing still touches its exons or the span, and its edit still raises the revision. So a `span` that gives the same span counts as a change, and so does an undo of it.
+- Two changes to the span conflict, even if they move opposite ends.
 - A stale edit is checked against the latest model, so it can be disjoint from the others and still be rejected, as for an overlap.
 - A stale `EDIT`'s exons are found on the latest model too. So `stop 54; stop 4` is accepted though the exon that held 54 has since been moved beyond it. That exon isn't changed.
 - An exon that an undo took away is reported as merged into another, like any that has gone.

@@ -5,7 +5,7 @@ Curators connect over TCP and edit the exons of gene models together. Each edit 
     stet build
     tmp/main --listen 127.0.0.1:7000 --data data
 
-There's no sign-in or encryption, so listen only where everyone who can connect may edit. SIGTERM stops the server. After a crash, start the same build again before you upgrade. A build from before the `span` step can't open data that this one has saved.
+There's no sign-in or encryption, so listen only where everyone who can connect may edit. SIGTERM stops the server. Stop it before you move or replace its data folder, or a confirmed edit can be left behind. After a crash, start the same build again before you upgrade. A build from before the `span` step can't open data that this one has saved.
 
 The models are all in memory, and are saved together, so allow 4 MB for every 1,000 genes of ten exons.
 

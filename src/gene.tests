@@ -241,6 +241,19 @@ test "a span that its curator hadn't seen isn't overwritten, even by the same ed
   expect revise(edit genome, 2, "span 1-900").starts_with("r4 ")
 }
 
+test "two spans conflict though they move opposite ends, or one of them changes nothing" {
+  var genome = genome_after([
+    "CREATE s chr1 + 101-600 151 180 101-200 301-400 501-600",
+    "EDIT s 1 span 101-900",
+  ])
+  expect ask(edit genome, "EDIT s 1 span 51-600; move 1 51-200")
+    == "ERR conflict the span was edited in revision 2"
+  expect ask(edit genome, "EDIT s 2 span 101-900")
+    == "OK s 3 chr1 + 101-900 151 180 1:101-200:0 2:301-400:0 3:501-600:0"
+  expect ask(edit genome, "EDIT s 2 span 51-900")
+    == "ERR conflict the span was edited in revision 3"
+}
+
 type Damage =
   | repeated_id
   | id_not_given_out
