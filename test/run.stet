@@ -1,48 +1,11 @@
 // Runs the built server, for what a simulation can't show: real sockets, the largest requests and
 // many clients.
-import exec
 import net
-import settings
-import streams { LineReader }
 import tasks
+import ./driver { Client, Server, check_start }
 
 const max_line_bytes = 64 << 10
 const far = 999_999_000_000  // Positions up here have the most digits.
-
-type Client { socket: net.Conn, lines: LineReader = LineReader.new(2 << 20) }
-
-fn Client.new(port: net.Port) -> Client { Client { socket: net.connect("127.0.0.1", port) } }
-
-// Returns none once the server has closed the connection.
-fn Client.next_line(edit self) -> Text? {
-  if not tasks.limit_waits(60s, () => @socket.next_line(edit @lines)) { return none }
-  @lines.line().utf8_lossy()
-}
-
-fn Client.reply(edit self) -> Text {
-  loop {
-    line = @next_line() else panic("the server closed the connection")
-    if not line.starts_with("CHANGED ") { return line }
-  }
-}
-
-fn Client.ask(edit self, request: Str) -> Text {
-  @socket.add("{request}\n")
-  @reply()
-}
-
-fn check_start(reply: Str, expected: Str) {
-  if not reply.starts_with(expected) { panic("expected {expected}, got {reply.first_bytes(200)}") }
-}
-
-fn start_server(port: net.Port) -> exec.Child {
-  program = Env.get("PROGRAM") else panic("PROGRAM isn't set")
-  command = exec.any_program(program, ["--listen", "127.0.0.1:{port}", "--data", "data"])
-  :started(server) = exec.start(command, exec.Start { output: :pipe, error: :inherit })
-    else panic("the server didn't start")
-  if Exec.stream(server, :output)?.next() is none { panic("the server didn't start") }
-  server
-}
 
 fn big_exon(id: Int, extra_bases: Int) -> Text {
   "{far + 100 * id}-{far + 100 * id + 29 + extra_bases}"
@@ -149,8 +112,8 @@ fn try_half_close(port: net.Port) {
 }
 
 fn main() {
-  port = settings.port("PORT") else panic("PORT isn't set")
-  first_run = start_server(port)
+  first_run = Server.start("data")
+  port = first_run.port
   try_largest_requests(port)
   try_many_curators(port)
   try_largest_history(port)
@@ -158,9 +121,9 @@ fn main() {
   try_stalled_listener(port)
   try_half_close(port)
 
-  _ = exec.stop(first_run, :kill, 10s)
-  second_run = start_server(port)
-  var client = Client.new(port)
+  first_run.kill()
+  second_run = Server.start("data")
+  var client = Client.new(second_run.port)
   check_start(client.ask("LIST chr1"), "OK 2 big 252 small 1")
   check_start(client.ask("UNDO big 3-252"), "OK big 253 ")
   for revision in [1, 253] {
@@ -168,5 +131,5 @@ fn main() {
     check_start(exon, "1:{big_exon(1, 0)}:0")
   }
 
-  if exec.stop(second_run, :term, 10s) is not :exited(0) { panic("the server didn't stop cleanly") }
+  if second_run.stop() != 0 { panic("the server didn't stop cleanly") }
 }
