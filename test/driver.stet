@@ -52,3 +52,8 @@ pub fn Client.ask(edit self, request: Str) -> Text {
 pub fn check_start(reply: Str, expected: Str) {
   if not reply.starts_with(expected) { panic("expected {expected}, got {reply.first_bytes(200)}") }
 }
+
+// The spans `1-50 101-150` and so on.
+pub fn even_exons(count: Size) -> Text {
+  List.filled_by(count, at => "{100 * at + 1}-{100 * at + 50}").join(" ")
+}
