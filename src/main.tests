@@ -1,5 +1,6 @@
 // These tests run the real main on a simulated network, disk and clock.
 import concurrency_check
+import net
 import sim
 import tasks
 import server/scenarios {
@@ -370,6 +371,54 @@ test "the 257th client waits until another has left" with scenarios {
     expect send("late", "GET abc\n") == ""
     close("curator-1")
     expect receive("late") == "ERR no-gene\n"
+  })
+}
+
+// ## Connections that the server ends
+
+// Reads 16 KB after each pause, and then writes `more`. Returns all that came before the end, or
+// none if the connection broke first.
+fn read_while_writing(socket: net.Conn, pause: Duration, more: Str) -> Text? {
+  var arrived = List<u8>()
+  loop {
+    _ = tasks.sleep(pause)
+    match Net.read(socket, edit arrived, 16 << 10) {
+      :ok(_) => if Net.write(socket, more) is not :sent { return none }
+      :closed => return arrived.utf8_lossy()
+      else => return none
+    }
+  }
+}
+
+type LastLine = typo | blank | overlong | doubtful_edit
+type ReplyCount = Int where 0 <= it <= 30
+type PauseInSeconds = Int where 0 <= it <= 10
+
+test "a client that keeps reading gets every reply before the end, whatever it goes on to write" (
+  last_line: LastLine,
+  count: ReplyCount,
+  pause: PauseInSeconds,
+) with scenarios {
+  with_server(() => {
+    exons = List.filled_by(1000, at => "{at + 1}-{at + 1}").join(" ")
+    model = send("ann", "CREATE big chr1 + 1-1000 1 3 {exons}\n")
+    edit_line = "EDIT big 1 stop 6\n"
+    (line, more, last_reply) = match last_line {
+      :typo => ("GTE big\n", edit_line, "ERR syntax\n")
+      :blank => ("\n", edit_line, "ERR syntax\n")
+      :overlong => ("x".repeat(70_000) + "\n", edit_line, "ERR syntax\n")
+      :doubtful_edit => (edit_line, "an unfinished line", "ERR unknown\n")
+    }
+
+    if last_line is :doubtful_edit { set_disk_fault(:error) }
+    socket = net.connect("127.0.0.1", 8090)
+    (_, arrived) = tasks.all(
+      () => socket.add("GET big\n".repeat(count) + line),
+      () => read_while_writing(socket, 1s * pause, more),
+    )
+
+    expect arrived == model.repeat(count) + last_reply
+    if last_line is not :doubtful_edit { expect send("ann", "GET big\n") == model }
   })
 }
 
