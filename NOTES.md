@@ -15,6 +15,7 @@
 12. Every rule that holds for edits holds with undos among them. An undo counts as an edit that's based on the last revision that it names.
 13. Changing the span leaves every exon, every phase, the start and the stop as they were.
 14. Data that an earlier build saved still opens, with all of its history.
+15. A bad line never costs me the replies to the requests before it, so long as I keep reading.
 
 ## Other rules
 - A name is 1 to 64 visible ASCII characters, and case matters. A gene's name is unique across chromosomes.
@@ -38,7 +39,7 @@
 - A line may end in LF or CR LF. A last line with no ending is dropped.
 - Notices begin no later than a connection's first reply, and missed ones aren't sent again. After reconnecting, compare revisions with `LIST`.
 - An edit that got `unknown` never gets a notice. `GET`, `HISTORY` and `LIST` are `unavailable` until it's settled, so a new connection can't read around it.
-- Up to 256 clients can be connected, and any more wait.
+- Up to 256 clients can be connected, and any more wait. That counts those that have been sent the end of their connection and haven't closed it.
 - A client is disconnected if 2 MB is waiting for it, if it takes none of what's waiting for 60 s, or after 24 hours with no traffic.
 - A shutdown answers the requests that are being saved, drops those that haven't begun, and gives clients 3 s to read.
 - There's no sign-in or quota, so anyone who can connect may edit, and can crowd the others out. 256 silent connections take every place for 24 hours, and 250 that each send a 64 KB edit to a gene of 1,000 exons hold everyone up for about 5 s. 250 that each ask for the longest `HISTORY` take 1 s and 500 MB, whatever the memory limit. With 256 MB of memory, 250 that don't read their notices make every edit `unavailable` for a minute.

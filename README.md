@@ -89,6 +89,8 @@ A rejection is `ERR`, a code, and perhaps a reason. If it's about an exon, the n
 | `unknown` | The disk failed, and the edit may have been saved. Every connection is then closed |
 | `syntax` | The line isn't a request, or is over 64 KB. The connection is then closed |
 
+Before either close you get every reply that you're owed, whole, and then the end of the connection. Whatever else you've written, or go on to write, is dropped. Close your side when you come to the end. If you don't, the server closes it 60 s after your system has taken the last reply, or sooner if it takes none of what's waiting for 60 s.
+
 If you get `unknown` or no reply, it's safe to reconnect and send the same edit or undo. If it was saved, it conflicts with itself. Someone else's edit can cause the same conflict, so `GET` the gene to see which it was.
 
 ## What's proved
@@ -134,6 +136,6 @@ The proofs go from a parsed request to its answer and the models that it leaves.
 
 ## What's only tested
 - Parsing requests, wording replies, and sending each reply to the client that asked.
-- Notices, slow clients, and the limits on connections.
+- Notices, slow clients, the limits on connections, and that a close loses no replies.
 - Writing the models and their history to disk and reading them back, opening data from before there was any history or a span could change, and recovery from crashes and disk faults. That includes that a restart goes on from the last accepted edit.
 - That concurrent curators' replies match some serial order of their edits and undos. This is compared with a plain version of the rules that shares nothing with the code or the proofs.

@@ -1,4 +1,5 @@
 // What the event loop keeps for one connection, and how it's cut into requests.
+import net
 import streams { LineReader }
 import ./genome { Request }
 import ./requests
@@ -12,6 +13,7 @@ const max_requests_per_round = 16
 pub type Intake = open | ended | bad_line
 
 pub type Client {
+  pub readonly socket: net.ConnId,
   input: List<u8> = [],
   lines: LineReader = LineReader.new_fail_fast(max_line_bytes),
   has_stopped_sending: Bool = false,
@@ -21,7 +23,7 @@ pub type Client {
   pub is_behind: Bool = false,  // Its requests wait until it has read what it was sent.
 }
 
-pub fn Client.new() -> Client { Client {} }
+pub fn Client.new(socket: net.ConnId) -> Client { Client { socket } }
 
 pub fn Client.add_input(edit self, bytes: [u8]) {
   @input.extend(bytes)

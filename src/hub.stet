@@ -7,10 +7,14 @@ import tasks
 import server/state_machine
 import ./client { Client }
 import ./genome { Engine, Request }
+import ./parting { Parting }
 import ./replies
 
 const batch_timeout = 30s
 const drain_timeout = 3s
+
+// No event says when a parting client has taken its replies, so the loop looks this often.
+const parting_interval = 1s
 
 // With this much unsent, a client's requests wait for it to catch up.
 const unsent_bytes_to_pause = 64 << 10
@@ -31,6 +35,7 @@ type ClientId = distinct Int
 type Hub {
   sockets: Conns<ClientId> = Conns<ClientId>.new(limits),
   clients: Map<ClientId, Client> = Map(),
+  partings: Map<ClientId, Parting> = Map(),  // These are no longer among the clients.
   accepted_count: Int = 0,
 }
 
@@ -45,12 +50,17 @@ fn Hub.run(edit self, listener: net.Conn) {
   while not tasks.is_canceled() {
     for id, client in @clients { @sockets.pause(id, not client.needs_input()) }
 
-    patience = if @clients.any((_, client) => client.is_ready()) { 0s } else { forever }
-    tasks.limit_waits(patience, () => @sockets.wait_and_accept([listener.id()]))
+    tasks.limit_waits(@longest_wait(), () => @sockets.wait_and_accept([listener.id()]))
     @handle_events()
     @answer_requests()
-    @close_finished()
+    @part_with_finished()
+    @close_overdue()
   }
+}
+
+fn Hub.longest_wait(self) -> Duration {
+  if @clients.any((_, client) => client.is_ready()) { return 0s }
+  if @partings.is_empty() { forever } else { parting_interval }
 }
 
 fn Hub.handle_events(edit self) {
@@ -59,12 +69,16 @@ fn Hub.handle_events(edit self) {
       :accepted(socket, _) => {
         @accepted_count += 1
         id = ClientId(@accepted_count)
-        if @sockets.add(id, take socket) { @clients[id] = Client.new() }
+        client = Client.new(socket.id())
+        if @sockets.add(id, take socket) { @clients[id] = client }
       }
       :data(id, bytes) => if edit @clients.get(id) is some(client) { client.add_input(bytes) }
       :read_closed(id) => if edit @clients.get(id) is some(client) { client.end_input() }
       :writable(id) => if edit @clients.get(id) is some(client) { client.is_behind = false }
-      :closed(id, _) => _ = @clients.swap_remove(id)
+      :closed(id, _) => {
+        _ = @clients.swap_remove(id)
+        _ = @partings.swap_remove(id)
+      }
     }
   }
 }
@@ -91,7 +105,9 @@ fn Hub.answer_requests(edit self) {
   // An edit may have been saved with no notice, so clients have to reconnect and read again.
   if outcomes.any(reply => reply is :failed(cause) and not cause.had_no_effect()) {
     Log.line("closing every connection, since an edit may or may not have been saved")
-    for _, edit client in @clients { client.intake = :ended }
+    for _, edit client in @clients {
+      if client.intake is :open { client.intake = :ended }
+    }
   }
 }
 
@@ -121,27 +137,30 @@ fn Hub.send(edit self, id: ClientId, line: Str) {
   @sockets.set_max_unsent(id, unsent_bytes_to_pause)
 }
 
-fn Hub.close_finished(edit self) {
+fn Hub.part_with_finished(edit self) {
   for id in @clients.keys() {
-    client = @clients.get(id) else panic("closing one client removes no other")
-    match client.intake {
-      :open => continue
-      :ended => {}
-      :bad_line => @send(id, replies.bad_syntax)
-    }
+    client = @clients.get(id) else panic("parting with one client removes no other")
+    if client.intake is :open { continue }
 
-    @close(id)
+    @partings[id] = Parting.new(client.socket)
+    if client.intake is :bad_line { @send(id, replies.bad_syntax) }
+    @sockets.pause(id, false)
+    @sockets.shutdown(id)
+    _ = @clients.swap_remove(id)
   }
 }
 
-fn Hub.close(edit self, id: ClientId) {
-  @sockets.pause(id, false)  // Unread input would make the close a reset, which can lose replies.
-  @sockets.close(id)
-  _ = @clients.swap_remove(id)
+fn Hub.close_overdue(edit self) {
+  for id, edit parting in @partings {
+    if parting.has_run_out(@sockets.unsent_bytes(id)) { @sockets.close(id) }
+  }
 }
 
 fn Hub.drain(edit self) {
-  for id in @clients.keys() { @close(id) }
+  for id in @clients.keys() + @partings.keys() {
+    @sockets.pause(id, false)  // Unread input would make the close a reset, which can lose replies.
+    @sockets.close(id)
+  }
 
   while not @sockets.is_empty() and not tasks.is_canceled() {
     @sockets.wait()

@@ -422,6 +422,52 @@ test "a client that keeps reading gets every reply before the end, whatever it g
   })
 }
 
+test "a bad line is answered even if the edit before it gets unknown" with scenarios {
+  with_server(() => {
+    _ = send("ann", create_abc)
+    set_disk_fault(:error)
+    reply = write_bytes("ann", "EDIT abc 1 move 1 99-200\ntypo\n", 1m)
+    expect reply.bytes() == "ERR unknown\nERR syntax\n" and reply.is_closed()
+  })
+}
+
+// Writes every second, and returns how long it takes for that to fail.
+fn time_until_reset(socket: net.Conn) -> Duration {
+  began = Clock.now()
+  while Clock.now() - began < 5m and Net.write(socket, "GET abc\n") is :sent { _ = tasks.sleep(1s) }
+
+  Clock.now() - began
+}
+
+test "a client that never closes is given a minute after its last reply, and no more"
+    with scenarios {
+  with_server(() => {
+    exons = List.filled_by(1000, at => "{at + 1}-{at + 1}").join(" ")
+    model = send("ann", "CREATE big chr1 + 1-1000 1 3 {exons}\n")
+    count = each(0, 8)  // Eight replies are more than its socket holds.
+    socket = net.connect("127.0.0.1", 8090)
+    socket.add("GET big\n".repeat(count) + "typo\n")
+    if count > 0 { wait(50s) }
+
+    expect read_while_writing(socket, 0s, "") == model.repeat(count) + "ERR syntax\n"
+    expect 60s <= time_until_reset(socket) <= 65s
+  })
+}
+
+test "silent clients give up their places a minute after a bad line" with scenarios {
+  with_server(() => {
+    var sockets = List<net.Conn>()
+    for _ in 0..256 { sockets.push(net.connect("127.0.0.1", 8090)) }
+    for socket in sockets { socket.add("typo\n") }
+
+    expect send("late", "GET abc\n") == ""
+    wait(55s)
+    expect receive("late") == ""
+    wait(8s)
+    expect receive("late") == "ERR no-gene\n"
+  })
+}
+
 // ## Curators at the same time
 
 // Sends one request, and returns what has arrived by the time its reply has, notices included.
