@@ -126,6 +126,32 @@ test "a split or a merge has to make sense" {
   expect revise_new("+", "split 1 20-30; move 6 32-50") == "ERR no-exon exon 6 isn't in the model"
 }
 
+const create_p = "CREATE p chr1 + 101-600 151 560 101-200 301-400 501-600"
+
+fn revise_p(steps: Str) -> Text {
+  var genome = genome_after([create_p])
+  ask(edit genome, "EDIT p 1 {steps}")
+}
+
+// In a rejection, the higher part of a split goes by the id of the exon that it's cut from.
+test revise_p {
+  "split 3 511-520"                  => "ERR phase exon 3 ends the coding region 2/3 into a codon"
+  "move 3 501-700; split 3 571-580"  => "ERR outside exon 3 isn't within the gene"
+  "move 2 301-520; split 2 331-360"  => "ERR overlap exon 3 doesn't begin after exon 2 ends"
+  "split 2 331-360; move 2 301-370"  => "ERR overlap exon 2 would be split into parts that overlap"
+  "split 1 111-120; split 3 511-520" => "ERR phase exon 3 ends the coding region 2/3 into a codon"
+  "split 3 511-520; split 1 111-120" => "ERR phase exon 3 ends the coding region 2/3 into a codon"
+  "split 2 311-340; move 4 341-400"  => "ERR no-exon exon 4 isn't in the model"
+}
+
+test "once a split is accepted, its higher part goes by its own id" {
+  var genome = genome_after([create_p])
+  expect ask(edit genome, "EDIT p 1 split 2 311-340")
+    == "OK p 2 chr1 + 101-600 151 560 1:101-200:0 2:301-310:2 4:341-400:0 3:501-600:0"
+  expect ask(edit genome, "EDIT p 2 move 4 341-520")
+    == "ERR overlap exon 3 doesn't begin after exon 4 ends"
+}
+
 test "a stale edit conflicts with both parts of a split, and with both sides of a merge" {
   var genome = genome_on("+")
   expect revise(edit genome, 1, "split 5 741-760").starts_with("r2 ")

@@ -143,6 +143,23 @@ test undo_first {
   "move 4 501-550 / span 1-599"               => "ERR outside exon 4 isn't within the gene"
 }
 
+test "in a rejection, an exon that would come back goes by the id that it had" {
+  var genome = genome_after([
+    "CREATE u chr1 + 101-600 151 180 101-200 301-400 501-600",
+    "EDIT u 1 merge 2 3; move 2 301-400",
+    "EDIT u 2 span 101-400",
+  ])
+  expect revise(edit genome, "UNDO u 2") == "ERR outside exon 3 isn't within the gene"
+  expect ask(edit genome, "UNDO u 2-3")
+    == "OK u 4 chr1 + 101-600 151 180 1:101-200:0 2:301-400:0 4:501-600:0"
+}
+
+// It may be any of several that would come back.
+test undo_first {
+  "merge 2 3; merge 2 4; move 2 101-200 / span 1-300" => "ERR outside exon 3 isn't within the gene"
+  "merge 2 3; merge 2 4; move 2 101-200 / span 1-400" => "ERR outside exon 4 isn't within the gene"
+}
+
 fn ask_abc(line: Str) -> Text {
   var genome = genome_after(abc_requests)
   revise(edit genome, line)
