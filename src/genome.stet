@@ -4,7 +4,7 @@ import bytes { Bytes }
 import server/state_machine
 import ./edit_rules
 import ./gene { Gene, Name, Outline }
-import ./layout { Revision, Revisions }
+import ./layout { ExonId, Revision, Revisions }
 import ./past { Entry, Past }
 import ./past_rules
 import ./refusal { Refusal }
@@ -119,6 +119,22 @@ pub fn Genome.execute(edit self, command: Command) -> Model fails Refusal {
         }) and (if fails refusal { undo_rules.is_reason(refusal, was, undo) })
       } else {
         fails refusal and past_rules.is_range_flaw(refusal, models, range)
+      }
+    }
+  }
+
+  // A rejection names only ids that the gene has given out, or that the request named.
+  claim every id: ExonId {
+    if fails refusal and rules.mentions(refusal, id) {
+      match command {
+        :create(_, outline) => Int(id) <= outline.exons.size
+        :revise(name, _, steps) => Int(id) <= ((old @genes).get(name)?.layout.ids_used else 0)
+          or any step in steps { edit_rules.names(step, id) }
+        :undo(name, _) => every models: List<Gene> {
+          if (old self).remembers(name, models) {
+            any model in models { Int(id) <= model.layout.ids_used }
+          }
+        }
       }
     }
   }

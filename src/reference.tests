@@ -3,7 +3,8 @@
 // server.
 import sim
 
-pub data Piece { id: Int, low: Int, high: Int }
+// `origin` is the exon that it was cut from, or the id that it had before it was brought back.
+pub data Piece { id: Int, low: Int, high: Int, origin: Int? = none }
 pub data Version { pieces: List<Piece>, start: Int, stop: Int, span: (Int, Int) }
 
 pub type Change =
@@ -107,14 +108,14 @@ pub fn Reference.judge(edit self, proposal: Proposal) -> Verdict {
     if not apply(edit next, change, edit last_id) { return :rejected }
   }
 
-  if not @is_well_formed(next) or not ids_outside(next).is_empty() { return :rejected }
+  if not @is_well_formed(next) or not pieces_outside(next).is_empty() { return :rejected }
 
   for id in @last_id + 1..=last_id { exons.add(id) }
 
   for piece in if @sign == "+" { next.pieces.list() } else { next.pieces.reversed() } {
     is_shifted = not exons.has(piece.id) and @phase(next, piece) != @phase(now, piece)
     ends_mid_codon = piece.low <= next.stop <= piece.high and coding_bases(next).size % 3 != 0
-    if is_shifted or ends_mid_codon { return :bad_phase(piece.id) }
+    if is_shifted or ends_mid_codon { return :bad_phase(@known_id(piece)) }
   }
 
   for at, piece in next.pieces {
@@ -126,6 +127,11 @@ pub fn Reference.judge(edit self, proposal: Proposal) -> Verdict {
   @span_edits.push(sets_span)
   @last_id = last_id
   :accepted(@reply())
+}
+
+// What a rejection calls an exon.
+fn Reference.known_id(self, piece: Piece) -> Int {
+  if piece.id <= @last_id { piece.id } else { piece.origin else panic("a new exon has an origin") }
 }
 
 fn Reference.place_after(edit self, earlier: Int, id: Int) {
@@ -163,7 +169,7 @@ pub fn Reference.judge_undo(edit self, first: Int, last: Int, reply: Str) -> Boo
       exons.add(id)
     }
 
-    next.pieces.push(Piece { ..piece, id })
+    next.pieces.push(Piece { ..piece, id, origin: piece.id })
   }
 
   next.pieces.sort_by(piece => draft.place_of(piece.id))
@@ -171,7 +177,7 @@ pub fn Reference.judge_undo(edit self, first: Int, last: Int, reply: Str) -> Boo
   if @versions[first - 1..last].any(each => each.stop != then.stop) { next.stop = then.stop }
   if sets_span { next.span = then.span }
 
-  var refusals = ids_outside(next).map(id => "ERR outside exon {id} ")
+  var refusals = pieces_outside(next).map(piece => "ERR outside exon {@known_id(piece)} ")
   if not @is_well_formed(next) { refusals.push("ERR overlap ") }
   if not refusals.is_empty() {
     return last < @revision() and refusals.any(refusal => reply.starts_with(refusal))
@@ -220,7 +226,7 @@ fn apply(edit version: Version, change: Change, edit last_id: Int) -> Bool {
       at = pieces.find_where(piece => piece.id == id) else return false
       if not (pieces[at].low < low and high < pieces[at].high) { return false }
       last_id += 1
-      pieces.insert(at + 1, Piece { id: last_id, low: high + 1, high: pieces[at].high })
+      pieces.insert(at + 1, Piece { id: last_id, low: high + 1, high: pieces[at].high, origin: id })
       pieces[at].high = low - 1
     }
     :merge(id, next) => {
@@ -246,10 +252,9 @@ fn Reference.is_well_formed(self, version: Version) -> Bool {
     and not @is_upstream(version.stop, version.start)
 }
 
-fn ids_outside(version: Version) -> List<Int> {
+fn pieces_outside(version: Version) -> List<Piece> {
   (low, high) = version.span
-  outside = version.pieces.filter(piece => not bases(piece).all(base => low <= base <= high))
-  outside.map(piece => piece.id)
+  version.pieces.filter(piece => not bases(piece).all(base => low <= base <= high))
 }
 
 fn Reference.is_upstream(self, base: Int, other: Int) -> Bool {
@@ -316,7 +321,7 @@ fn number(word: Str) -> Int { word.to_int() else panic("not a number: {word}") }
 
 fn draw_change(seen: Version) -> Change {
   at = Sim.below(seen.pieces.size)
-  Piece { id, low, high } = seen.pieces[at]
+  Piece { id, low, high, .. } = seen.pieces[at]
   inside = low + Sim.below(high - low + 1)
   match Sim.below(9) {
     0 => :split(id, inside, inside + sim.one_of([0, 2, 2]))

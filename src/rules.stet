@@ -206,6 +206,19 @@ spec fn ends_mid_codon(draft: Layout, exon: Exon) -> Bool {
   exon.span.low <= draft.stop <= exon.span.high and coding_length(draft, draft.exons) % 3 != 0
 }
 
+// Whether the refusal has this id in it.
+pub spec fn mentions(refusal: Refusal, id: ExonId) -> Bool {
+  match refusal {
+    :no_exon(exon) | :merged_away(exon) | :merged_by_own_step(exon) => id == exon
+    :intron_not_inside(exon) | :outside(exon) | :conflict(exon, _) => id == exon
+    :frameshift(exon, _, _) | :partial_codon(exon, _) => id == exon
+    :not_neighbors(first, second) | :overlap(first, second) => id == first or id == second
+    :exists | :no_gene | :future_revision(_) | :first_revision | :no_history => false
+    :span_conflict(_) | :too_many_exons => false
+    :start_not_in_exon | :stop_not_in_exon | :stop_before_start => false
+  }
+}
+
 // ## Lemmas
 
 pub proof fn exons_are_apart(layout: Layout) {
