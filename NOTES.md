@@ -16,6 +16,7 @@
 13. Changing the span leaves every exon, every phase, the start and the stop as they were.
 14. Data that an earlier build saved still opens, with all of its history.
 15. A bad line never costs me the replies to the requests before it, so long as I keep reading.
+16. A rejection names only ids that the gene has given out, or that my request named. A `CREATE`'s exons keep their numbers.
 
 ## Other rules
 - A name is 1 to 64 visible ASCII characters, and case matters. A gene's name is unique across chromosomes.
@@ -33,7 +34,7 @@
 - An exon that an undo would bring back on the other side of a colleague's exon gets `overlap`, even if there's room for it there.
 - An undo is checked against the span that it ends with. So it gets `outside` if it would narrow the span past a colleague's exon, or put an exon back beyond a colleague's span.
 - A request that conflicts on both an exon and the span is told of the exon.
-- If a removed exon has no room to come back, the `overlap` names it by the id that it had.
+- If two parts of a split exon would overlap, the reply is `ERR overlap exon ID would be split into parts that overlap`.
 - A request that names a revision which isn't allowed gets `revision`, even if it also needs a model that isn't kept.
 - A long history doesn't slow down `EDIT` or a plain `GET`, apart from the time that it adds to saving the whole genome.
 - A line may end in LF or CR LF. A last line with no ending is dropped.

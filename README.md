@@ -74,7 +74,7 @@ A `span` can stand alone, or go before or after other steps, and if there are se
 
 After each accepted `CREATE`, `EDIT` or `UNDO`, every other client gets `CHANGED gene revision chromosome`, which can come between replies. `GET` the gene before you base an edit on that revision.
 
-A rejection is `ERR`, a code, and perhaps a reason. If it's about an exon, the next words are `exon ID`.
+A rejection is `ERR`, a code, and perhaps a reason. If it's about an exon, the next words are `exon ID`. A rejected request gives out no ids, so the higher part of a split goes by the id of the exon that it's cut from, and an exon that an undo would bring back goes by the id that it had.
 
 | Code | Meaning |
 |-|-|
@@ -120,7 +120,7 @@ The proofs go from a parsed request to its answer and the models that it leaves.
 - An exon that an edit or an undo doesn't touch keeps its id, ends, phase and number of coding bases. So does every exon that was edited after the revision that it's based on.
 - An accepted edit or undo raises its gene's revision by exactly one, and changes no other gene. A rejected request changes nothing.
 - The reason for a rejection is true, though a request with several faults may get any of them. A `conflict` is always with an accepted edit or undo, though an exon that an undo took away is called merged.
-- A rejection can name an exon by the id that the request would have given it, as when the higher part of a split, or an exon that an undo brings back, would be `outside`. That id isn't in use yet, and may later go to another exon.
+- A rejection names only ids that the gene has given out, or that the request named. A `CREATE`'s exons keep their numbers, and an exon that a split or an undo would make goes by the id that the protocol above describes.
 - If a request's only fault is the frame, the rejection names the first exon, in the direction of transcription, that's untouched and would change phase or that would end the coding region mid-codon.
 - `GET` answers with the saved model. `LIST` answers with the right page of the chromosome's genes, oldest first, and their latest revisions.
 - The past never changes. Whatever requests follow, `GET` with a revision answers with the model that was answered then, and is refused only if that revision isn't kept or doesn't exist yet.

@@ -5,7 +5,7 @@ import ./edit_rules { after_steps, is_touched, marked }
 import ./layout { Exon, ExonId, Layout, Revision }
 import ./refusal { Refusal }
 import ./rules
-import ./steps { Steps }
+import ./steps { Steps, split_ids }
 import ./undo { Undo }
 import ./undo_rules
 
@@ -78,6 +78,11 @@ pub fn Gene.apply(edit self, base: Revision, steps: Steps) {
   claim if succeeds { edit_rules.does_no_harm(old self, base, steps, self) }
   claim if fails refusal { edit_rules.is_reason(refusal, old self, base, steps) }
   claim if fails { identical(self, old self) }
+  claim every id: ExonId {
+    if fails refusal and rules.mentions(refusal, id) {
+      Int(id) <= @layout.ids_used or any step in steps { edit_rules.names(step, id) }
+    }
+  }
 
   if base > @revision { fail Refusal.future_revision(@revision) }
   @check_ids(steps)
@@ -95,13 +100,16 @@ pub fn Gene.apply(edit self, base: Revision, steps: Steps) {
     invariant edit_rules.has_last_span(@layout, steps[..done], draft)
     invariant edit_rules.marks_the_span(@layout, steps, draft, revision)
     invariant edit_rules.bears_mark(draft, revision)
+    invariant draft.ids_used == @layout.ids_used + edit_rules.origins(steps[..done]).size
 
     proof edit_rules.first_failure_is_final(marked(self, steps), steps, done + 1)
     step.apply(edit draft)
   }
 
-  draft.check_shape()
-  draft.set_phases(revision)
+  finish(edit draft, revision) catch flaw {
+    fail flaw.with_known_ids(@layout.ids_used, split_ids(steps))
+  }
+
   prove edit_rules.spares_untouched_exons(@layout, steps, draft)
   @layout = draft
   @revision = revision
@@ -112,16 +120,35 @@ pub fn Gene.undo(edit self, undo: Undo) {
   claim if succeeds { undo_rules.is_outcome(old self, undo, self) }
   claim if fails refusal { undo_rules.is_reason(refusal, old self, undo) }
   claim if fails { identical(self, old self) }
+  claim every id: ExonId {
+    if fails refusal and rules.mentions(refusal, id) {
+      Int(id) <= max(@layout.ids_used, max(undo.before.layout.ids_used, undo.after.layout.ids_used))
+    }
+  } by {
+    if fails refusal {
+      undo_rules.reasons_name_given_ids(refusal, old self, undo, id)
+    }
+  }
 
   undo.check_conflicts(self)
   undo.check_room(self)
 
   revision = next_revision(@revision)
   var draft = undo.draft(self, revision)
-  draft.check_shape()
-  draft.set_phases(revision)
+  finish(edit draft, revision) catch flaw {
+    fail flaw.with_known_ids(@layout.ids_used, undo.removed_ids())
+  }
+
   @layout = draft
   @revision = revision
+}
+
+// Checks a draft, and gives its marked exons their phases.
+fn finish(edit draft: Layout, revision: Revision) {
+  claim if fails flaw { rules.is_flaw(flaw, old draft, revision) }
+
+  draft.check_shape()
+  draft.set_phases(revision)
 }
 
 // A step can only name an exon that's in the model, and not one that its own edit creates. The

@@ -1,5 +1,6 @@
 // Why a request was refused. A refused request changes nothing.
-import ./layout { ExonId, Phase, Revision }
+import ./layout { ExonId, Layout, Phase, Revision }
+import ./rules
 
 pub type Refusal =
   | exists  // A gene already has that name.
@@ -15,10 +16,36 @@ pub type Refusal =
   | intron_not_inside(ExonId)              // A split has to leave some of the exon on each side.
   | not_neighbors(ExonId, ExonId)
   | too_many_exons
-  | outside(ExonId)          // The exon isn't within the gene.
-  | overlap(ExonId, ExonId)  // The second exon doesn't begin after the first one ends.
+  | outside(ExonId)  // The exon isn't within the gene.
+  // The second doesn't begin after the first ends. They may be parts of one.
+  | overlap(ExonId, ExonId)
   | start_not_in_exon
   | stop_not_in_exon
   | stop_before_start
   | frameshift(ExonId, from: Phase, to: Phase)  // The edit doesn't touch this exon.
   | partial_codon(ExonId, extra_bases: Phase)   // The coding region ends in this exon, mid-codon.
+
+// The flaw in a draft, as its curator is told of it. The ids after `ids_used` won't be given out
+// now, so their exons go by those in `origins`, in order.
+pub fn Refusal.with_known_ids(self, ids_used: Size, origins: [ExonId]) -> Refusal {
+  claim every draft: Layout, revision: Int {
+    if rules.is_flaw(self, draft, revision) {
+      rules.is_flaw(result, rules.as_known(draft, ids_used, origins), revision)
+    }
+  } by {
+    rules.ids_dont_affect_flaws(draft, revision, ids_used, origins)
+  }
+
+  match self {
+    :outside(id) => :outside(known_id(id, ids_used, origins))
+    :overlap(first, second) =>
+      :overlap(known_id(first, ids_used, origins), known_id(second, ids_used, origins))
+    :partial_codon(id, bases) => :partial_codon(known_id(id, ids_used, origins), bases)
+    :frameshift(id, from, to) => :frameshift(known_id(id, ids_used, origins), from, to)
+    else => self
+  }
+}
+
+fn known_id(id: ExonId, ids_used: Size, origins: [ExonId]) -> ExonId {
+  origins.get(Int(id) - ids_used - 1) else id
+}

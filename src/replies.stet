@@ -51,6 +51,8 @@ fn refusal_text(refusal: Refusal) -> Text {
     :not_neighbors(first, second) => "merge exon {second} isn't the next one after exon {first}"
     :too_many_exons => "too-many-exons"
     :outside(exon) => "outside exon {exon} isn't within the gene"
+    :overlap(first, second) if first == second =>
+      "overlap exon {first} would be split into parts that overlap"
     :overlap(first, second) => "overlap exon {second} doesn't begin after exon {first} ends"
     :start_not_in_exon => "coding the start isn't in an exon"
     :stop_not_in_exon => "coding the stop isn't in an exon"

@@ -141,6 +141,16 @@ pub spec fn is_created_from(gene: Gene, outline: Outline) -> Bool {
 
 // ## Why a draft is refused
 
+// The draft as a rejection speaks of it. The exons with the ids after `ids_used` are new, and go by
+// those in `origins`.
+pub spec fn as_known(draft: Layout, ids_used: Int, origins: [ExonId]) -> Layout {
+  exons = draft.exons.map(exon => {
+    Exon { ..exon, id: origins.get(Int(exon.id) - ids_used - 1) else exon.id }
+  })
+
+  Layout { ..draft, exons }
+}
+
 // What the refusal says is true of the draft. Its frame is only judged once its shape is right.
 pub spec fn is_flaw(refusal: Refusal, draft: Layout, revision: Int) -> Bool {
   if is_well_shaped(draft) {
@@ -242,6 +252,18 @@ pub proof fn phases_dont_affect_lengths(one: Layout, other: Layout) {
   claim every at in 0..one.exons.size {
     coding_length_before(one, at) == coding_length_before(other, at)
   }
+}
+
+pub proof fn ids_dont_affect_flaws(draft: Layout, revision: Int, ids_used: Int, origins: [ExonId]) {
+  spec known = as_known(draft, ids_used, origins)
+  claim is_well_shaped(known) == is_well_shaped(draft)
+  claim coding_length(known, known.exons) == coding_length(draft, draft.exons)
+  claim every at in 0..draft.exons.size {
+    coding_length_before(known, at) == coding_length_before(draft, at)
+      and breaks_frame(known, revision, at) == breaks_frame(draft, revision, at)
+  }
+
+  phases_dont_affect_lengths(draft, known)
 }
 
 pub spec fn have_same_spans(these: [Exon], those: [Exon]) -> Bool {

@@ -25,6 +25,13 @@ pub fn Step.named_exons(self) -> List<ExonId> {
   }
 }
 
+// The exon that each split cuts, in the order that their higher parts get ids.
+pub fn split_ids(steps: [Step]) -> List<ExonId> {
+  claim result == edit_rules.origins(steps)
+
+  steps.filter_map(step => if step is :split(id, _) { id } else { none })
+}
+
 // Whether `exon` is one of this step's exons. `before` is the layout that the edit is applied to.
 // Moving the start or the stop touches every exon from its old place to its new one, since those
 // are the exons whose coding part may change.
@@ -51,6 +58,9 @@ pub fn Step.apply(self, edit draft: Layout) {
 
   claim if rules.has_distinct_ids(old draft) { rules.has_distinct_ids(draft) }
   claim rules.reuses_no_id(old draft, draft)
+  claim if succeeds {
+    draft.ids_used == old draft.ids_used + if self is :split(_, _) { 1 } else { 0 }
+  }
 
   // The exons that it doesn't name are left alone, and any new one has the mark of one that it
   // does.

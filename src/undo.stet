@@ -116,6 +116,15 @@ fn Undo.going_up_to(self, stays: Exon) -> Exon? {
   if @restores(to) and @takes_back(from) { to } else { none }
 }
 
+// The ids that the exons which it brings back had, in the order that they get new ones.
+pub fn Undo.removed_ids(self) -> List<ExonId> {
+  claim result == undo_rules.origins(self)
+
+  kept = Set.of(@after.layout.exons.map(exon => exon.id))
+  prove every id: ExonId { kept.has(id) == rules.has_exon(@after.layout, id) }
+  @before.layout.exons.filter(exon => not kept.has(exon.id)).map(exon => exon.id)
+}
+
 // The layout that the undo asks for, with all that it restores marked with `revision`.
 pub fn Undo.draft(self, latest: Gene, revision: Revision) -> Layout {
   proved require undo_rules.is_free_of_conflicts(latest, self), revision == latest.revision + 1

@@ -1,7 +1,7 @@
 // The rules for an undo, in the terms that claims use. Nothing here calls the code that it judges.
 import ./coordinates { Span }
 import ./gene { Gene }
-import ./layout { Exon, Layout }
+import ./layout { Exon, ExonId, Layout }
 import ./refusal { Refusal }
 import ./rules { has_exon }
 import ./undo { Undo }
@@ -143,9 +143,21 @@ pub spec fn is_reason(refusal: Refusal, latest: Gene, undo: Undo) -> Bool {
     :conflict(_, _) | :span_conflict(_) | :merged_away(_) => is_conflict(refusal, latest, undo)
     else => is_obstacle(refusal, latest, undo)
       or (is_free_of_conflicts(latest, undo) and any draft: Layout {
-        is_undone(draft, latest, undo) and rules.is_flaw(refusal, draft, latest.revision + 1)
+        is_undone(draft, latest, undo)
+          and rules.is_flaw(refusal, as_known(draft, latest, undo), latest.revision + 1)
       })
   }
+}
+
+// An exon that's brought back goes by the id that it had.
+pub spec fn origins(undo: Undo) -> [ExonId] {
+  undo.before.layout.exons
+    .filter(exon => not has_exon(undo.after.layout, exon.id))
+    .map(exon => exon.id)
+}
+
+spec fn as_known(draft: Layout, latest: Gene, undo: Undo) -> Layout {
+  rules.as_known(draft, latest.layout.ids_used, origins(undo))
 }
 
 pub spec fn is_conflict(refusal: Refusal, latest: Gene, undo: Undo) -> Bool {
@@ -173,6 +185,65 @@ pub spec fn is_obstacle(refusal: Refusal, latest: Gene, undo: Undo) -> Bool {
   }
 }
 
+// So each exon that a rejection speaks of has the id and the ends that it has now, or had then.
+pub proof fn exons_go_by_the_ids_they_had(draft: Layout, latest: Gene, undo: Undo) {
+  require is_free_of_conflicts(latest, undo), is_undone(draft, latest, undo)
+  claim every exon in as_known(draft, latest, undo).exons {
+    latest.layout.exons.has(exon)
+      or any was in undo.before.layout.exons { was.id == exon.id and was.span == exon.span }
+  }
+
+  earlier = undo.before.layout.exons
+  rules.exons_are_apart(undo.before.layout)
+  prove every was in earlier {
+    if is_restored(undo, was) and has_exon(undo.after.layout, was.id) {
+      Int(was.id) <= latest.layout.ids_used
+    }
+  }
+
+  prove every at, was in earlier {
+    every exon in draft.exons {
+      if is_restored_as(exon, latest, undo, at) {
+        (origins(undo).get(Int(exon.id) - latest.layout.ids_used - 1) else exon.id) == was.id
+      }
+    }
+  } by {
+    origins_are_in_order(undo, at)
+  }
+}
+
+pub proof fn reasons_name_given_ids(refusal: Refusal, latest: Gene, undo: Undo, id: ExonId) {
+  require is_reason(refusal, latest, undo), rules.mentions(refusal, id)
+  claim has_exon(latest.layout, id)
+    or has_exon(undo.before.layout, id)
+    or has_exon(undo.after.layout, id)
+
+  prove every draft: Layout {
+    if is_free_of_conflicts(latest, undo)
+        and is_undone(draft, latest, undo)
+        and rules.is_flaw(refusal, as_known(draft, latest, undo), latest.revision + 1) {
+      has_exon(latest.layout, id) or has_exon(undo.before.layout, id)
+    }
+  } by {
+    exons_go_by_the_ids_they_had(draft, latest, undo)
+    prove has_exon(as_known(draft, latest, undo), id)
+  }
+}
+
+proof fn origins_are_in_order(undo: Undo, at: Int) {
+  require 0 <= at < undo.before.layout.exons.size
+
+  spec was = undo.before.layout.exons[at]
+  claim has_exon(undo.after.layout, was.id) or origins(undo).get(removed_among(undo, at)) == was.id
+
+  earlier = undo.before.layout.exons
+  later = undo.after.layout
+  filter_join(earlier[..at], earlier[at..], exon => not has_exon(later, exon.id))
+  filter_join([was], earlier[at + 1..], exon => not has_exon(later, exon.id))
+  prove earlier[..at] + earlier[at..] == earlier and [was] + earlier[at + 1..] == earlier[at..]
+  prove earlier[..at].filter(exon => not has_exon(later, exon.id)).size == removed_among(undo, at)
+}
+
 // ## There's always a way back
 
 // No refusal is true of a range that ends at the latest revision, so it's accepted.
@@ -183,10 +254,16 @@ pub proof fn undoing_up_to_the_latest_breaks_no_rule(undo: Undo, refusal: Refusa
   prove not is_obstacle(refusal, undo.after, undo)
   prove every draft: Layout {
     if is_undone(draft, undo.after, undo) {
-      not rules.is_flaw(refusal, draft, undo.after.revision + 1)
+      not rules.is_flaw(refusal, as_known(draft, undo.after, undo), undo.after.revision + 1)
     }
   } by {
     earlier_model_can_be_saved(undo, draft)
+    rules.ids_dont_affect_flaws(
+      draft,
+      undo.after.revision + 1,
+      undo.after.layout.ids_used,
+      origins(undo),
+    )
   }
 }
 
