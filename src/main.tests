@@ -4,7 +4,7 @@ import net
 import sim
 import tasks
 import server/scenarios {
-  checkpoint, close, kill, power_loss, send_sigterm, set_disk_fault, start, wait, write_bytes,
+  checkpoint, close, kill, power_loss, send_sigterm, set_disk_fault, start, start_build, start_command, wait, write_bytes,
   write_bytes_until,
 }
 import ./helpers { utr_requests }
@@ -465,6 +465,51 @@ test "silent clients give up their places a minute after a bad line" with scenar
     expect receive("late") == ""
     wait(8s)
     expect receive("late") == "ERR no-gene\n"
+  })
+}
+
+// ## Stopping
+
+test "a stop that can't save exits with 1, says why and loses nothing" with scenarios {
+  with_server(() => {
+    _ = send("ann", create_abc)
+    set_disk_fault(:full)
+    since = checkpoint()
+    send_sigterm()
+    expect since.exit_codes() == [1]
+    expect since.was_logged("another build may refuse it")
+
+    set_disk_fault(:ok)
+    start([])
+    expect send("bo", "GET abc\n") == new_abc
+  })
+}
+
+// Stops a server that has one gene, with this fault on its disk. Returns its exit code and how long
+// that took. If the code is 0, another build has to open the data, and otherwise the same one.
+fn stop_under(fault: scenarios.DiskFault) -> (Int, Duration) {
+  kill()
+  server = start_command("--listen 127.0.0.1:8090 --data data")
+  wait(1s)
+  if send("ann", create_abc) != new_abc { panic("the gene wasn't created") }
+  close("ann")
+
+  set_disk_fault(fault, optional: true, checks_next_run: false)
+  began = Clock.now()
+  server.signal(:term)
+  code = server.wait_for_exit(1h) else panic("it didn't stop")
+  time = Clock.now() - began
+
+  set_disk_fault(:ok)
+  start_build(if code == 0 { 1 } else { 0 }, [])
+  if send("bo", "GET abc\n") != new_abc { panic("after exit {code}, it didn't open") }
+  (code, time)
+}
+
+test "a stop waits for a slow save" with scenarios {
+  with_server(() => {
+    (code, time) = stop_under(:slow(25s))
+    expect code == 0 and time > 25s
   })
 }
 

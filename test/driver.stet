@@ -3,6 +3,7 @@ import exec
 import net
 import streams { LineReader }
 import tasks
+import unix
 
 pub data Server { process: exec.Child, port: net.Port }
 
@@ -19,11 +20,15 @@ pub fn Server.start(folder: Str, memory: Str = "4G") -> Server {
   Server { process, port: net.Port.of(number) else panic("it names its port") }
 }
 
+pub fn Server.signal(self, kind: unix.SignalKind) {
+  if Exec.signal(@process, kind, group: false) is not :done { panic("it wasn't signaled") }
+}
+
 pub fn Server.kill(self) { _ = exec.stop(@process, :kill, 10s) }
 
 // Sends SIGTERM, and returns the exit code.
 pub fn Server.stop(self) -> Int {
-  :exited(code) = exec.stop(@process, :term, 10s) else panic("the server didn't stop")
+  :exited(code) = exec.stop(@process, :term, 60s) else panic("the server didn't stop")
   code
 }
 
