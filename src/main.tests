@@ -4,8 +4,8 @@ import net
 import sim
 import tasks
 import server/scenarios {
-  checkpoint, close, kill, power_loss, send_sigterm, set_disk_fault, start, start_build, start_command, wait, write_bytes,
-  write_bytes_until,
+  checkpoint, close, kill, power_loss, send_sigterm, set_disk_fault, start, start_build,
+  start_command, wait, write_bytes, write_bytes_until,
 }
 import ./helpers { utr_requests }
 import ./reference { Proposal, Reference, verdict_of }
@@ -510,6 +510,40 @@ test "a stop waits for a slow save" with scenarios {
   with_server(() => {
     (code, time) = stop_under(:slow(25s))
     expect code == 0 and time > 25s
+  })
+}
+
+type DiskTrouble = full | failing | slow
+type Severity = Int where 0 <= it <= 10
+
+test "whatever is wrong with the disk, another build opens the data if a stop exits with 0" (
+  trouble: DiskTrouble,
+  severity: Severity,
+) with scenarios {
+  with_server(() => {
+    (code, _) = stop_under(match trouble {
+      :full => :full
+      :failing => :error_after(severity)
+      :slow => :slow(20s * severity)
+    })
+
+    expect code == 0 or code == 1
+  })
+}
+
+test "whatever fails during a stop, another build opens the data if it exits with 0"
+    with scenarios {
+  with_server(() => {
+    _ = send("ann", create_abc)
+    since = checkpoint()
+    simulate(() => {
+      (_, _) =
+        tasks.all(() => exchange("curator", "EDIT abc 1 move 1 99-200"), () => send_sigterm())
+      start_build(if since.exit_codes() == [0] { 1 } else { 0 }, [])
+    })
+
+    expect not since.exit_codes().has(2)
+    expect send("reader", "GET abc 1\n") == new_abc
   })
 }
 
