@@ -1,5 +1,8 @@
 # Notes
 
+## Open questions
+- **Is 101 good enough for a stop that runs out of memory partway through its save?** The engine usually sees that a state is too large, and the stop exits with 1. Just under that size it can try and run out, as with 1,500 edits of 1,000 exons in 256 MB. The runtime then logs why and exits with 101, which the server can't catch. README.md treats that like a 1. Saving the genome in rows would rule it out, but changes the saved format.
+
 ## What must always hold
 1. My work is never overwritten by someone who hadn't seen it. An edit based on an older revision is accepted only if it shares no exon with any edit accepted since, and they don't both set the span.
 2. In every saved model, the exons are sorted, don't overlap and lie within the gene.
@@ -17,6 +20,7 @@
 14. Data that an earlier build saved still opens, with all of its history.
 15. A bad line never costs me the replies to the requests before it, so long as I keep reading.
 16. A rejection names only ids that the gene has given out, or that my request named. A `CREATE`'s exons keep their numbers.
+17. If a stop exits with 0, the next build opens the data.
 
 ## Other rules
 - A name is 1 to 64 visible ASCII characters, and case matters. A gene's name is unique across chromosomes.
@@ -44,5 +48,6 @@
 - A client is disconnected if 2 MB is waiting for it, if it takes none of what's waiting for 60 s, or after 24 hours with no traffic.
 - A shutdown answers the requests that are being saved, drops those that haven't begun, and gives clients 3 s to read.
 - There's no sign-in or quota, so anyone who can connect may edit, and can crowd the others out. 256 silent connections take every place for 24 hours, and 250 that each send a 64 KB edit to a gene of 1,000 exons hold everyone up for about 5 s. 250 that each ask for the longest `HISTORY` take 1 s and 500 MB, whatever the memory limit. With 256 MB of memory, 250 that don't read their notices make every edit `unavailable` for a minute.
+- A stop that can't save exits with 1 even if nothing has changed since the last save.
 - The genome is saved whole. With 256 MB and no history, 60,000 genes of ten exons can be saved that way and 90,000 can't, though they're accepted and kept in the log.
 - After a backup is restored, or something else cuts the log short, revisions are used again. Curators must then `GET` their genes again, or an edit or an undo could overwrite work that they hadn't seen.

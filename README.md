@@ -5,7 +5,20 @@ Curators connect over TCP and edit the exons of gene models together. Each edit 
     stet build
     tmp/main --listen 127.0.0.1:7000 --data data
 
-There's no sign-in or encryption, so listen only where everyone who can connect may edit. SIGTERM stops the server. Stop it before you move or replace its data folder, or a confirmed edit can be left behind. After a crash, start the same build again before you upgrade. A build from before the `span` step can't open data that this one has saved.
+There's no sign-in or encryption, so listen only where everyone who can connect may edit. Stop the server before you move or replace its data folder, or a confirmed edit can be left behind. A build from before the `span` step can't open data that this one has saved.
+
+SIGTERM stops the server. It saves everything whole first, and waits up to 3 minutes for that, so have your service manager wait longer before it kills. **Upgrade only after an exit with 0.**
+
+| Exit code | Meaning |
+|-|-|
+| 0 | It stopped and saved, so another build can open the data |
+| 1 | It couldn't save as it stopped, or something else failed. The log says why |
+| 2 | An option is bad, or another build left the data without saving it whole |
+| 3 | Another server is using the data |
+| 4 | The data is damaged, or is from a newer build |
+| 101, 102 | It panicked or ran out of memory, which can also happen partway through a save |
+
+After a 1, a 101, a 102 or a kill, no confirmed edit is lost, but another build may refuse the data. Mend what the log names, by freeing disk space or allowing more memory (`STET_MEMORY=4G`, or the container's limit). Then start the same build again, and stop it, until it exits with 0.
 
 The models are all in memory, and are saved together, so allow 4 MB for every 1,000 genes of ten exons.
 
@@ -137,5 +150,5 @@ The proofs go from a parsed request to its answer and the models that it leaves.
 ## What's only tested
 - Parsing requests, wording replies, and sending each reply to the client that asked.
 - Notices, slow clients, the limits on connections, and that a close loses no replies.
-- Writing the models and their history to disk and reading them back, opening data from before there was any history or a span could change, and recovery from crashes and disk faults. That includes that a restart goes on from the last accepted edit.
+- Writing the models and their history to disk and reading them back, opening data from before there was any history or a span could change, and recovery from crashes and disk faults. That includes that a restart goes on from the last accepted edit, and that another build opens the data after an exit with 0.
 - That concurrent curators' replies match some serial order of their edits and undos. This is compared with a plain version of the rules that shares nothing with the code or the proofs.

@@ -6,12 +6,17 @@
 must only panic explicitly
 
 import cli
+import error
 import net
 import serving
 import system
+import tasks
 import server/state_machine
 import ./genome { Engine, Genome }
 import ./hub
+
+const save_timeout = 3m
+const saved = "saved"
 
 // Serves gene models to curators' clients.
 data Options is cli.Cli {
@@ -20,7 +25,7 @@ data Options is cli.Cli {
 }
 
 // The exit code is 2 for a bad option, 3 if the data is in use, 4 if it's damaged, and 1 for any
-// other failure.
+// other failure, such as a stop that couldn't save.
 fn main() {
   system.private_file_modes()  // so that this machine's other users can't read what it saves
   options = cli.read<Options>("curation")
@@ -32,9 +37,29 @@ fn main() {
       Genome.new,
       execute: Genome.execute,
       look_up: Genome.look_up,
-      serve: () => listen(options.listen),
-    )
+      serve: () => {
+        listen(options.listen)
+        save_and_stop()
+      },
+    ) catch e {
+      if e.code != saved { fail e }
+    }
   }
+}
+
+// Another build can only open the data once it's been saved whole. If `serve` returned, the engine
+// would do that itself, but wouldn't say whether it had worked. So this saves, and then fails
+// either way, which stops the engine without a second save.
+fn save_and_stop() {
+  match tasks.within(save_timeout, () => state_machine.snapshot_now(Engine)) {
+    :whole(true) | :cut_short(true) => fail error.with_code(error.stopped("it was told to"), saved)
+    :whole(false) => fail not_saved("with this memory and disk")
+    :cut_short(false) => fail not_saved("within {save_timeout}")
+  }
+}
+
+fn not_saved(reason: LogLine) -> error.Error {
+  error.other("the data couldn't be saved whole {reason}, so another build may refuse it")
 }
 
 fn listen(address: net.Address) {

@@ -506,10 +506,14 @@ fn stop_under(fault: scenarios.DiskFault) -> (Int, Duration) {
   (code, time)
 }
 
-test "a stop waits for a slow save" with scenarios {
+// A save takes six or seven syncs.
+test "a stop waits over two minutes for a slow save, but not for ever" with scenarios {
   with_server(() => {
-    (code, time) = stop_under(:slow(25s))
-    expect code == 0 and time > 25s
+    (sync_time, expected) = each((25s, 0), (55s, 1))
+    since = checkpoint()
+    (code, time) = stop_under(:slow(sync_time))
+    expect code == expected and time > 2m
+    expect since.was_logged("couldn't be saved whole within 180s") == (code == 1)
   })
 }
 
