@@ -56,7 +56,20 @@ fn try_crowd(name: Str, edits: [Text], request: Str, reply: Str) {
   }
 }
 
+// An undo's work depends on how many exons it takes back, how many stay between those, whether they
+// were removed, and how many revisions have to be gone through to reach its own. Each of these is
+// refused by the last check that it can reach.
 fn main() {
+  narrow: List<Text> = ["span 1-99940"]
   outside = "ERR outside exon 1000 isn't within the gene"
-  try_crowd("every-exon", [moves(1, 1), "span 1-99940"], "UNDO big 2", outside)
+  try_crowd("every-exon", [moves(1, 1)] + narrow, "UNDO big 2", outside)
+  try_crowd("every-other", [moves(2, 2)] + narrow, "UNDO big 2", outside)
+
+  merges = List.filled_by(500, at => "merge {2 * at + 1} {2 * at + 2}").join("; ")
+  try_crowd("removed", ["{merges}; move 999 99801-99940"] + narrow, "UNDO big 2", outside)
+
+  // No revision is more than 99 from one that's kept whole.
+  far_back = [moves(2, 2)] + List.filled(97, moves(1, 2)) + narrow
+  try_crowd("far-back", far_back, "UNDO big 2", outside)
+  try_crowd("conflict", List.filled(99, moves(1, 1)), "UNDO big 2", "ERR conflict exon 1 ")
 }
