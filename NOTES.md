@@ -47,7 +47,7 @@
 - Up to 256 clients can be connected, and any more wait. That counts those that have been sent the end of their connection and haven't closed it.
 - A client is disconnected if 2 MB is waiting for it, if it takes none of what's waiting for 60 s, or after 24 hours with no traffic.
 - A shutdown answers the requests that are being saved, drops those that haven't begun, and gives clients 3 s to read.
-- There's no sign-in or quota, so anyone who can connect may edit, and can crowd the others out. 256 silent connections take every place for 24 hours, and 250 that each send a 64 KB edit to a gene of 1,000 exons hold everyone up for about 5 s. 250 that each ask for the longest `HISTORY` take 1 s and 500 MB, whatever the memory limit. With 256 MB of memory, 250 that don't read their notices make every edit `unavailable` for a minute.
+- There's no sign-in or quota, so anyone who can connect may edit, and can crowd the others out. 256 silent connections take every place for 24 hours, and 250 that each send a 64 KB edit to a gene of 1,000 exons hold everyone up for about 5 s. 250 that each send 16 refused undos for such a gene do so for up to 3 s, and add as much to the start after a crash. 250 that each ask for the longest `HISTORY` take 1 s and 500 MB, whatever the memory limit. With 256 MB of memory, 250 that don't read their notices make every edit `unavailable` for a minute.
 - A stop that can't save exits with 1 even if nothing has changed since the last save.
 - The genome is saved whole. With 256 MB and no history, 60,000 genes of ten exons can be saved that way and 90,000 can't, though they're accepted and kept in the log.
 - After a backup is restored, or something else cuts the log short, revisions are used again. Curators must then `GET` their genes again, or an edit or an undo could overwrite work that they hadn't seen.

@@ -151,4 +151,5 @@ The proofs go from a parsed request to its answer and the models that it leaves.
 - Parsing requests, wording replies, and sending each reply to the client that asked.
 - Notices, slow clients, the limits on connections, and that a close loses no replies.
 - Writing the models and their history to disk and reading them back, opening data from before there was any history or a span could change, and recovery from crashes and disk faults. That includes that a restart goes on from the last accepted edit, and that another build opens the data after an exit with 0.
+- That a crowd's refused undos hold up neither other curators nor a restart for 5 s.
 - That concurrent curators' replies match some serial order of their edits and undos. This is compared with a plain version of the rules that shares nothing with the code or the proofs.

@@ -71,6 +71,14 @@ pub fn Gene.new(outline: Outline) -> Gene {
   Gene { chromosome, revision: 1, layout }
 }
 
+// An undo asks this of every exon, so it's a binary search.
+pub fn Gene.has(self, exon: Exon) -> Bool {
+  claim result == @layout.exons.has(exon)
+
+  proof rules.exons_are_apart(@layout)
+  @layout.exons.get(@layout.exons.partition_point(each => each.span.low < exon.span.low)) == exon
+}
+
 // Applies an edit from a curator who last saw the revision `base`.
 pub fn Gene.apply(edit self, base: Revision, steps: Steps) {
   claim succeeds == edit_rules.is_fair(old self, base, steps)

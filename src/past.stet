@@ -252,18 +252,12 @@ fn Past.layout_after(self, latest: Gene, count: Size) -> Layout {
     if @keeps(models, latest) { result == models[count].layout }
   }
 
-  whole = @changes[count..].find_where(change => change.untouched is not none)
-  end = if whole is some(at) { count + at + 1 } else { @changes.size }
-
   var layout = latest.layout
-  for at in reverse count..end {
-    invariant every models: List<Gene> {
-      if @keeps(models, latest) and (at < end or whole is none) {
-        differs_only_in_span(layout, models[at].layout)
-      }
-    }
-
-    @changes[at].take_back(edit layout, latest.revision - (@changes.size - 1 - at))
+  if @changes.get(count) is some(next) {
+    layout.start = next.start
+    layout.stop = next.stop
+    layout.ids_used = next.ids_used
+    layout.exons = @exons_after(latest, count)
   }
 
   revision = latest.revision - (@changes.size - count)
@@ -275,62 +269,140 @@ fn Past.layout_after(self, latest: Gene, count: Size) -> Layout {
   layout
 }
 
-spec fn differs_only_in_span(one: Layout, other: Layout) -> Bool {
-  one == Layout { ..other, span: one.span, span_edited_at: one.span_edited_at }
+// Each exon of that layout was replaced by a later change, or is still in the next whole model. So
+// they're picked out by their marks, and none of the models in between is built.
+fn Past.exons_after(self, latest: Gene, count: Size) -> List<Exon> {
+  proved require count < @changes.size
+  claim every models: List<Gene> {
+    if @keeps(models, latest) { result == models[count].layout.exons }
+  }
+
+  revision = latest.revision - (@changes.size - count)
+  whole = @changes[count..].find_where(change => change.untouched is not none)
+  end = if whole is some(at) { count + at + 1 } else { @changes.size }
+
+  var exons = List<Exon>()
+  if whole is none {
+    gather(edit exons, latest.layout.exons, revision, latest.revision)
+  }
+
+  for at in reverse count..end {
+    invariant if at == end and whole is not none { exons.is_empty() }
+    invariant every models: List<Gene> {
+      if @keeps(models, latest) and (at < end or whole is none) {
+        is_permutation(exons, there_at(models[at].layout.exons, revision))
+      }
+    }
+
+    @changes[at].take_back(edit exons, revision, had_at: latest.revision - (@changes.size - at))
+  }
+
+  exons.sort_by(exon => exon.span.low)
+  prove every models: List<Gene> {
+    if @keeps(models, latest) { exons == models[count].layout.exons }
+  } by {
+    sorting_gives_the_model(models[count], exons)
+  }
+
+  exons
 }
 
-// `layout` is the one that this change made, as `revision`, apart from its span, which is left
-// alone. Any will do if it's kept whole.
-fn Change.take_back(self, edit layout: Layout, revision: Int) {
-  claim layout.strand == old layout.strand and rules.has_same_span(layout, old layout)
+// Those that have been as they are since `revision`.
+spec fn there_at(exons: [Exon], revision: Int) -> [Exon] {
+  exons.filter(exon => exon.edited_at <= revision)
+}
+
+// `found` has the exons from `revision` that this change left, or none if it keeps those itself.
+// This adds the rest of those that the gene had just before it, at `had_at`.
+fn Change.take_back(self, edit found: List<Exon>, revision: Int, had_at: Int) {
   claim every before: Gene, after: Gene {
     if @is_between(before, after)
-        and revision == after.revision
-        and layout.strand == after.layout.strand
-        and (@untouched is not none or differs_only_in_span(old layout, after.layout)) {
-      differs_only_in_span(layout, before.layout)
+        and revision <= had_at
+        and had_at == before.revision
+        and (if @untouched is none {
+          is_permutation(old found, there_at(after.layout.exons, revision))
+        } else {
+          (old found).is_empty()
+        }) {
+      is_permutation(found, there_at(before.layout.exons, revision))
     }
   }
 
-  match @untouched {
-    some(exons) => layout.exons = exons
-    none => layout.exons.retain(exon => exon.edited_at != revision)
-  }
-
-  spec kept = layout.exons
-  layout.exons.extend(@exons)
-  layout.exons.sort_by(exon => exon.span.low)
+  spec given = found
+  if @untouched is some(exons) { gather(edit found, exons, revision, had_at) }
+  spec kept = found
+  gather(edit found, @exons, revision, had_at)
   prove every before: Gene, after: Gene {
-    if @is_between(before, after) and kept == untouched_in(after) {
-      layout.exons == before.layout.exons
+    if @is_between(before, after) and revision <= had_at and had_at == before.revision {
+      found == kept + there_at(@exons, revision)
+        and (if @untouched is not none and given.is_empty() {
+          kept == there_at(after.layout.exons, revision)
+        })
+        and (if is_permutation(kept, there_at(after.layout.exons, revision)) {
+          is_permutation(found, there_at(before.layout.exons, revision))
+        })
     }
   } by {
-    parts_make_the_whole(before, after, layout.exons)
+    parts_make_the_whole(before, after, revision)
+    prove every exon in @exons { exon.edited_at <= had_at }
+    prove every exon in untouched_in(after) { exon.edited_at <= had_at }
   }
-
-  layout.start = @start
-  layout.stop = @stop
-  layout.ids_used = @ids_used
 }
 
-proof fn parts_make_the_whole(before: Gene, after: Gene, sorted: [Exon]) {
-  require rules.follows(before, after)
-  require is_permutation(
-    sorted,
-    untouched_in(after) + before.layout.exons.filter(exon => not after.layout.exons.has(exon)),
+// Adds those that were already there at `revision`, of some exons that the gene had at `had_at`. A
+// mark that's later still is from an altered history, and is kept for the checks to find.
+fn gather(edit found: List<Exon>, exons: [Exon], revision: Int, had_at: Int) {
+  claim if every exon in exons { exon.edited_at <= had_at } {
+    found == old found + there_at(exons, revision)
+  }
+
+  for exon in exons {
+    if exon.edited_at <= revision or exon.edited_at > had_at { found.push(exon) }
+  }
+}
+
+proof fn parts_make_the_whole(before: Gene, after: Gene, revision: Int) {
+  require rules.follows(before, after), revision <= before.revision
+
+  spec replaced = before.layout.exons.filter(exon => not after.layout.exons.has(exon))
+  claim there_at(untouched_in(after), revision) == there_at(after.layout.exons, revision)
+  claim is_permutation(
+    there_at(after.layout.exons, revision) + there_at(replaced, revision),
+    there_at(before.layout.exons, revision),
   )
-  require sorted.sorted((one, other) => one.span.low < other.span.low)
-  claim sorted == before.layout.exons
 
   earlier = before.layout.exons
   later = after.layout.exons
   rules.exons_are_apart(before.layout)
   rules.exons_are_apart(after.layout)
+  marks_before_the_last(later, revision, after.revision)
   same_members_sorted(
     untouched_in(after),
     earlier.filter(exon => later.has(exon)),
     (one, other) => one.span.low < other.span.low,
   )
   permutation_partition(earlier, exon => later.has(exon), exon => not later.has(exon))
-  permutation_sorted(sorted, earlier, (one, other) => one.span.low < other.span.low)
+  permutation_filter(untouched_in(after) + replaced, earlier, exon => exon.edited_at <= revision)
+  filter_join(untouched_in(after), replaced, exon => exon.edited_at <= revision)
+}
+
+proof fn marks_before_the_last(exons: [Exon], revision: Int, last: Int) {
+  require revision < last
+  claim there_at(exons.filter(exon => exon.edited_at != last), revision)
+    == there_at(exons, revision)
+  decreases exons.size
+
+  if exons.size > 0 {
+    marks_before_the_last(exons[..exons.size - 1], revision, last)
+  }
+}
+
+proof fn sorting_gives_the_model(model: Gene, sorted: [Exon]) {
+  require is_permutation(sorted, there_at(model.layout.exons, model.revision))
+  require sorted.sorted((one, other) => one.span.low < other.span.low)
+  claim sorted == model.layout.exons
+
+  rules.exons_are_apart(model.layout)
+  filter_all(model.layout.exons, exon => exon.edited_at <= model.revision)
+  permutation_sorted(sorted, model.layout.exons, (one, other) => one.span.low < other.span.low)
 }

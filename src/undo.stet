@@ -14,12 +14,10 @@ pub data Undo {
 }
 
 // Whether the revisions left this exon as it is, having touched or created it.
-fn Undo.takes_back(self, exon: Exon) -> Bool {
-  @after.layout.exons.has(exon) and not @before.layout.exons.has(exon)
-}
+fn Undo.takes_back(self, exon: Exon) -> Bool { not @before.has(exon) and @after.has(exon) }
 
 // Whether the revisions touched or removed this exon of the earlier model.
-fn Undo.restores(self, exon: Exon) -> Bool { not @after.layout.exons.has(exon) }
+fn Undo.restores(self, exon: Exon) -> Bool { not @after.has(exon) }
 
 // Whether any of the revisions set the span.
 fn Undo.restores_span(self) -> Bool { marked_span(@before) != marked_span(@after) }
@@ -33,11 +31,11 @@ pub fn Undo.check_conflicts(self, latest: Gene) {
   claim if fails refusal { undo_rules.is_conflict(refusal, latest, self) }
 
   for exon in @after.layout.exons {
-    if not @takes_back(exon) { continue }
+    if latest.has(exon) or not @takes_back(exon) { continue }
     now = latest.layout.exons.first_where(other => other.id == exon.id)
       else fail Refusal.merged_away(exon.id)
 
-    if now != exon { fail Refusal.conflict(now.id, now.edited_at) }
+    fail Refusal.conflict(now.id, now.edited_at)
   }
 
   if @restores_span() and marked_span(latest) != marked_span(@after) {
@@ -77,13 +75,15 @@ fn Undo.going_down_to(self, stays: Exon) -> Exon? {
 
   proof rules.exons_are_apart(@before.layout)
   proof rules.exons_are_apart(@after.layout)
-  to = try @before.layout.exons.last_where(exon => exon.span.low <= stays.span.high)
-  from = try @after.layout.exons.first_where(exon => exon.span.low > stays.span.high)
-  prove every exon in @before.layout.exons {
+  earlier = @before.layout.exons
+  later = @after.layout.exons
+  to = try earlier.get(earlier.partition_point(exon => exon.span.low <= stays.span.high) - 1)
+  from = try later.get(later.partition_point(exon => exon.span.low <= stays.span.high))
+  prove every exon in earlier {
     exon.span.low > stays.span.high or exon.span.low <= to.span.low
   }
 
-  prove every exon in @after.layout.exons {
+  prove every exon in later {
     exon.span.low <= stays.span.high or exon.span.low >= from.span.low
   }
 
@@ -103,13 +103,15 @@ fn Undo.going_up_to(self, stays: Exon) -> Exon? {
 
   proof rules.exons_are_apart(@before.layout)
   proof rules.exons_are_apart(@after.layout)
-  to = try @before.layout.exons.first_where(exon => exon.span.high >= stays.span.low)
-  from = try @after.layout.exons.last_where(exon => exon.span.high < stays.span.low)
-  prove every exon in @before.layout.exons {
+  earlier = @before.layout.exons
+  later = @after.layout.exons
+  to = try earlier.get(earlier.partition_point(exon => exon.span.high < stays.span.low))
+  from = try later.get(later.partition_point(exon => exon.span.high < stays.span.low) - 1)
+  prove every exon in earlier {
     exon.span.high < stays.span.low or exon.span.high >= to.span.high
   }
 
-  prove every exon in @after.layout.exons {
+  prove every exon in later {
     exon.span.high >= stays.span.low or exon.span.high <= from.span.high
   }
 
@@ -120,9 +122,14 @@ fn Undo.going_up_to(self, stays: Exon) -> Exon? {
 pub fn Undo.removed_ids(self) -> List<ExonId> {
   claim result == undo_rules.origins(self)
 
-  kept = Set.of(@after.layout.exons.map(exon => exon.id))
-  prove every id: ExonId { kept.has(id) == rules.has_exon(@after.layout, id) }
+  kept = ids_of(@after)
   @before.layout.exons.filter(exon => not kept.has(exon.id)).map(exon => exon.id)
+}
+
+fn ids_of(gene: Gene) -> Set<ExonId> {
+  claim every id: ExonId { result.has(id) == rules.has_exon(gene.layout, id) }
+
+  Set.of(gene.layout.exons.map(exon => exon.id))
 }
 
 // The layout that the undo asks for, with all that it restores marked with `revision`.
@@ -134,6 +141,7 @@ pub fn Undo.draft(self, latest: Gene, revision: Revision) -> Layout {
   later = @after.layout
   proof rules.exons_are_apart(earlier)
   proof rules.exons_are_apart(latest.layout)
+  kept = ids_of(@after)
   var draft = latest.layout
   draft.exons.retain(exon => not @takes_back(exon))
 
@@ -145,7 +153,7 @@ pub fn Undo.draft(self, latest: Gene, revision: Revision) -> Layout {
     if not @restores(exon) { continue }
 
     var id = exon.id
-    if not later.exons.any(other => other.id == id) {
+    if not kept.has(id) {
       draft.ids_used += 1
       id = ExonId(draft.ids_used)
     }
