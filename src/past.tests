@@ -1,4 +1,5 @@
 import codec
+import ./gene { Name }
 import ./genome { Genome }
 import ./helpers { abc_requests, ask, genome_after }
 
@@ -80,6 +81,39 @@ test "each revision keeps its own span, on either side of those that are kept wh
 
   genome = bytes.try_decode<Genome>(bytes.encode(genome)) else panic("it didn't load")
   for at, answer in answers { expect ask(edit genome, "GET abc {at + 1}") == answer }
+}
+
+// ## Histories that have been altered
+
+// A Genome's fields, which this module can reach.
+data SavedGenome is Bytes {
+  genes: Map<Name, Gene>,
+  names_by_chromosome: Map<Name, List<Name>>,
+  pasts: Map<Name, Past>,
+}
+
+// Saves the genome, alters the history of the gene `name` and loads it again.
+fn altered(genome: Genome, name: Name, alter: fn(edit Past)) -> Genome {
+  var saved = bytes.try_decode<SavedGenome>(bytes.encode(genome)) else panic("it didn't load")
+  edit past = saved.pasts.get(name) else panic("it has no history")
+  alter(edit past)
+  bytes.try_decode<Genome>(bytes.encode(saved)) else panic("it didn't load")
+}
+
+const g_requests: List<Text> = [
+  "CREATE g chr1 + 1-1000 1 3 1-50 101-150 201-250",
+  "EDIT g 1 move 2 101-160",
+]
+
+test "a request that needs a revision which isn't valid gets no-history, and changes nothing" {
+  var genome = altered(genome_after(g_requests), "g", past => {
+    past.changes[0].exons[0].span = Span { low: 32, high: 150 }
+  })
+
+  before = genome
+  expect ask(edit genome, each("GET g 1", "UNDO g 2")) == "ERR no-history"
+  expect genome == before
+  expect ask(edit genome, "GET g") == "OK g 2 chr1 + 1-1000 1 3 1:1-50:0 2:101-160:0 3:201-250:0"
 }
 
 // ## Data from before there was any history
