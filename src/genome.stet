@@ -188,6 +188,8 @@ pub fn Genome.execute(edit self, command: Command) -> Model fails Refusal {
 }
 
 pub fn Genome.look_up(self, query: Query) -> Found {
+  claim never panics  // whatever history was loaded
+
   claim if query is :get(name) {
     if @genes.get(name) is some(gene) {
       result == :model(Model { name, gene })

@@ -211,6 +211,7 @@ fn Change.exon_ids(self, ids_used_after: Size) -> List<ExonId> {
 }
 
 pub fn Past.undo_of(self, latest: Gene, range: Revisions) -> Undo {
+  claim never panics
   claim every models: List<Gene> {
     if @keeps(models, latest) {
       succeeds == past_rules.can_be_undone(models, range)

@@ -116,6 +116,78 @@ test "a request that needs a revision which isn't valid gets no-history, and cha
   expect ask(edit genome, "GET g") == "OK g 2 chr1 + 1-1000 1 3 1:1-50:0 2:101-160:0 3:201-250:0"
 }
 
+test "each rule for a model is checked as an earlier revision is rebuilt" {
+  var genome = altered(genome_after(g_requests), "g", past => {
+    edit exon = past.changes[0].exons[0]
+    match each("mark", "id", "phase", "span", "stop") {
+      "mark" => exon.edited_at = each(2, 9)
+      "id" => exon.id = ExonId(each(1, 4))
+      "phase" => exon.phase = 1
+      "span" => exon.span = Span { low: 901, high: 1001 }
+      else => past.changes[0].stop = 4
+    }
+  })
+
+  expect ask(edit genome, each("GET g 1", "UNDO g 2")) == "ERR no-history"
+}
+
+// Listing them all would use up the memory.
+test "a history that says a revision created more exons than a gene holds isn't listed" {
+  var genome = altered(genome_after(abc_requests), "abc", past => {
+    past.changes[1].ids_used = each(1004, 1 << 40)
+  })
+
+  expect ask(edit genome, "HISTORY abc") == "ERR no-history"
+}
+
+type ChangeIndex = Int where 0 <= it <= 3
+
+type Alteration =
+  | start(Position)
+  | stop(Position)
+  | ids_used(Size)
+  | exon(Exon)
+  | extra_exon(Exon)
+  | no_exons
+  | untouched(List<Exon>)
+  | span(EarlierSpan)
+
+fn Past.alter(edit self, at: ChangeIndex, alteration: Alteration) {
+  edit change = @changes[at]
+  match alteration {
+    :start(position) => change.start = position
+    :stop(position) => change.stop = position
+    :ids_used(count) => change.ids_used = count
+    :exon(exon) => change.exons = [exon] + change.exons[min(1, change.exons.size)..]
+    :extra_exon(exon) => change.exons.push(exon)
+    :no_exons => change.exons.clear()
+    :untouched(exons) => change.untouched = exons
+    :span(earlier) => @spans.insert(at % 2, earlier)
+  }
+}
+
+test "however a history is altered, each request is answered, and a refusal changes nothing" (
+  alterations: [(ChangeIndex, Alteration); 2],
+) {
+  requests = abc_requests + ["EDIT abc 3 span 1-900", "UNDO abc 2"]
+  before = altered(genome_after(requests), "abc", past => {
+    for (at, alteration) in alterations { past.alter(at, alteration) }
+  })
+
+  for first in 1..=5 {
+    undos = List.filled_by(6 - first, more => "UNDO abc {first}-{first + more}")
+    for line in undos + ["GET abc {first}", "HISTORY abc {first}"] {
+      var genome = copy before
+      reply = ask(edit genome, line)
+      expect genome == before or reply.starts_with("OK abc 6 ")
+
+      // Each of four revisions has a few exons, and can't have created more than a gene holds.
+      expect reply.count(",") < 4 * 1010
+      expect bytes.try_decode<Genome>(bytes.encode(genome)) == genome
+    }
+  }
+}
+
 // ## Data from before there was any history
 
 fn load(hex: Str) -> Genome {
