@@ -39,6 +39,7 @@
 - An undo is checked against the span that it ends with. So it gets `outside` if it would narrow the span past a colleague's exon, or put an exon back beyond a colleague's span.
 - A request that conflicts on both an exon and the span is told of the exon.
 - If two parts of a split exon would overlap, the reply is `ERR overlap exon ID would be split into parts that overlap`.
+- An undo needs only the models just before its first revision and at its last, so an invalid one between them doesn't stop it.
 - A request that names a revision which isn't allowed gets `revision`, even if it also needs a model that isn't kept.
 - A long history doesn't slow down `EDIT` or a plain `GET`, apart from the time that it adds to saving the whole genome.
 - A line may end in LF or CR LF. A last line with no ending is dropped.

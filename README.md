@@ -80,6 +80,8 @@ A `span` can stand alone, or go before or after other steps, and if there are se
 
 `HISTORY` gives each revision's exons, which are those that it touched, created or removed, by ascending id. One with none is listed as `3:`. Its reply can be over a megabyte. A gene that was saved before the server kept history has one from the revision that it had then.
 
+An earlier revision is checked whenever it's rebuilt. If someone has altered it in the saved data, and corrected the checksum, a `GET` or an `UNDO` that needs it gets `no-history` and changes nothing. **An alteration that leaves a valid model isn't noticed.** `HISTORY` rebuilds no model, so it lists what's saved, unless that has a revision creating over 1,000 exons.
+
 `UNDO` takes back the revisions from `first` to `last`, as one new revision.
 - Each of their exons gets the ends that it had just before `first`. One that they created goes away, and one that they removed comes back under a new id, given from the lowest position up. If they moved the start or the stop, or set the span, that goes back too. Everything else stays as it is in the latest model.
 - It counts as an edit that's based on `last`. Its exons are those of the revisions that still existed then, and those that it brings back. If they set the span, so does the undo. So it can conflict, it's checked and told to others like any edit, and it can itself be undone.
@@ -96,7 +98,7 @@ A rejection is `ERR`, a code, and perhaps a reason. If it's about an exon, the n
 | `outside`, `overlap`, `coding` | An exon would lie beyond the gene's span or reach the next one, an undo would put one onto or past one that stays, or the start or the stop is misplaced |
 | `split`, `merge` | The intron isn't inside the exon, the exons aren't neighbors, or a step names an exon that an earlier step merges away. To join three, write `merge 1 2; merge 1 3` |
 | `exists`, `no-gene`, `no-exon`, `revision` | The name is taken, or there's no such gene, exon or revision. Revision 1 can't be undone |
-| `no-history` | The request needs a model from before the gene's history starts |
+| `no-history` | The request needs a model from before the gene's history starts, or one that can't be rebuilt as a valid one |
 | `too-many-exons` | A gene can have 1,000 |
 | `unavailable` | The disk or the memory is full or failing. Nothing was done |
 | `unknown` | The disk failed, and the edit may have been saved. Every connection is then closed |
@@ -107,7 +109,7 @@ Before either close you get every reply that you're owed, whole, and then the en
 If you get `unknown` or no reply, it's safe to reconnect and send the same edit or undo. If it was saved, it conflicts with itself. Someone else's edit can cause the same conflict, so `GET` the gene to see which it was.
 
 ## What's proved
-The proofs go from a parsed request to its answer and the models that it leaves. They assume that the disk and the memory hold up, so they don't cover `unavailable`, which any request can get, or `unknown`, whose edit may have been saved. They take it that a curator has seen the revision that their request names, and that a restart goes on from the last accepted edit. Restoring a backup breaks that, so curators must then `GET` their genes again. The proofs' terms are in src/rules.stet, src/edit_rules.stet, src/undo_rules.stet and src/past_rules.stet.
+The proofs go from a parsed request to its answer and the models that it leaves. They assume that the disk and the memory hold up, so they don't cover `unavailable`, which any request can get, or `unknown`, whose edit may have been saved. They take it that a curator has seen the revision that their request names, and that a restart goes on from the last accepted edit. What they say of earlier revisions and undos takes it that the saved history hasn't been altered. Restoring a backup breaks that, so curators must then `GET` their genes again. The proofs' terms are in src/rules.stet, src/edit_rules.stet, src/undo_rules.stet and src/past_rules.stet.
 
 **Every saved model**
 - It's valid. That means that it has at most 1,000 exons, which are sorted, don't overlap and lie within the gene. The start and the stop are in exons, and the stop isn't upstream of the start. Each phase is the coding length before its exon modulo three, and the total is a multiple of three.
@@ -145,7 +147,7 @@ The proofs go from a parsed request to its answer and the models that it leaves.
 - An edit or an undo that's sent again is never accepted twice.
 - The exons that an undo takes back or restores are exactly those of the revisions that it names. It restores the span exactly if one of them set that.
 
-**Panics.** One would end the server, and the other proofs say nothing of a request that panics. No index or sum in src/ can cause one, short of a count that passes 2^56. There are also six explicit panics, which each say what they assume. One is for reading a revision from a history that the server didn't write, since earlier revisions aren't checked at start-up. Running out of memory and the libraries' own code aren't covered.
+**Panics.** One would end the server, and the other proofs say nothing of a request that panics. No index or sum in src/ can cause one, short of a count that passes 2^56. There are also five explicit panics, which each say what they assume. None can be reached by a `GET`, a `HISTORY` or a `LIST`, or by rebuilding an undo's models, however the history has been altered. Running out of memory and the libraries' own code aren't covered.
 
 ## What's only tested
 - Parsing requests, wording replies, and sending each reply to the client that asked.

@@ -84,6 +84,7 @@ pub fn Gene.apply(edit self, base: Revision, steps: Steps) {
   claim succeeds == edit_rules.is_fair(old self, base, steps)
   claim if succeeds { edit_rules.follows_steps(old self, steps, self) }
   claim if succeeds { edit_rules.does_no_harm(old self, base, steps, self) }
+  claim @layout.ids_used - old @layout.ids_used <= 1000
   claim if fails refusal { edit_rules.is_reason(refusal, old self, base, steps) }
   claim if fails { identical(self, old self) }
   claim every id: ExonId {
@@ -109,6 +110,7 @@ pub fn Gene.apply(edit self, base: Revision, steps: Steps) {
     invariant edit_rules.marks_the_span(@layout, steps, draft, revision)
     invariant edit_rules.bears_mark(draft, revision)
     invariant draft.ids_used == @layout.ids_used + edit_rules.origins(steps[..done]).size
+    invariant draft.ids_used == @layout.ids_used + rules.count_after(draft, @layout.ids_used)
 
     proof edit_rules.first_failure_is_final(marked(self, steps), steps, done + 1)
     step.apply(edit draft)

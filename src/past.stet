@@ -3,7 +3,7 @@
 import bytes { Bytes }
 import ./coordinates { Position, Span }
 import ./gene { Gene, SavedGene }
-import ./layout { Exon, ExonId, Layout, Revision, Revisions }
+import ./layout { Exon, ExonId, Layout, Revision, Revisions, max_exons }
 import ./past_rules
 import ./refusal { Refusal }
 import ./rules
@@ -160,10 +160,16 @@ pub fn Past.entries(self, latest: Gene, after: Revision?) -> List<Entry> {
 fn Past.entry(self, latest: Gene, at: Size) -> Entry {
   proved require at < @changes.size
   claim every models: List<Gene> {
-    if @keeps(models, latest) { past_rules.is_entry(result, models[at], models[at + 1]) }
+    if @keeps(models, latest) {
+      succeeds and past_rules.is_entry(result, models[at], models[at + 1])
+    }
   }
 
   ids_used_after = @changes.get(at + 1)?.ids_used else latest.layout.ids_used
+
+  // Only an altered history says so, and listing all those ids could use up the memory.
+  if ids_used_after - @changes[at].ids_used > max_exons { fail Refusal.no_history }
+
   Entry {
     revision: latest.revision - (@changes.size - 1 - at),
     exons: @changes[at].exon_ids(ids_used_after),
@@ -225,7 +231,8 @@ pub fn Past.undo_of(self, latest: Gene, range: Revisions) -> Undo {
   Undo { before: @gene_at(latest, range.first - 1), after: @gene_at(latest, range.last) }
 }
 
-// The gene as it was at `revision`. It's checked now, and not when the history is loaded.
+// The gene as it was at `revision`. It's checked now, and not when the history is loaded, so one
+// that's been altered there counts as not kept.
 pub fn Past.gene_at(self, latest: Gene, revision: Revision) -> Gene {
   claim every models: List<Gene> {
     if @keeps(models, latest) {
@@ -236,14 +243,8 @@ pub fn Past.gene_at(self, latest: Gene, revision: Revision) -> Gene {
   }
 
   layout = @layout_after(latest, @count_at(latest, revision))
-  checked = Gene.from_stand_in(SavedGene { chromosome: latest.chromosome, revision, layout })
-
-  // So the panic takes a history that this code didn't record.
-  prove every models: List<Gene> {
-    if @keeps(models, latest) { checked is not none }
-  }
-
-  checked else panic("a saved history is one that was recorded")
+  Gene.from_stand_in(SavedGene { chromosome: latest.chromosome, revision, layout })
+    else fail Refusal.no_history
 }
 
 // The layout that the first `count` changes left.

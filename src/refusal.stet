@@ -8,7 +8,7 @@ pub type Refusal =
   | no_exon(ExonId)
   | future_revision(current: Revision)
   | first_revision                         // It created the gene, so it can't be undone.
-  | no_history                             // That revision is from before the server kept them.
+  | no_history                             // That revision wasn't kept, or can't be rebuilt.
   | conflict(ExonId, edited_at: Revision)  // The exon was edited after the edit's base.
   | span_conflict(edited_at: Revision)     // So was the gene's span.
   | merged_away(ExonId)                    // An accepted edit merged it into another, or undid it.

@@ -79,6 +79,11 @@ pub spec fn reuses_no_id(before: Layout, after: Layout) -> Bool {
     and every exon in after.exons { has_exon(before, exon.id) or Int(exon.id) > before.ids_used }
 }
 
+// How many of the exons have an id that comes after this many.
+pub spec fn count_after(layout: Layout, ids_used: Int) -> Int {
+  layout.exons.count(exon => Int(exon.id) > ids_used)
+}
+
 pub spec fn is_same_gene(one: Gene, other: Gene) -> Bool {
   one.chromosome == other.chromosome and one.layout.strand == other.layout.strand
 }
@@ -89,9 +94,11 @@ pub spec fn has_same_span(one: Layout, other: Layout) -> Bool {
 }
 
 // `after` is the next revision. Its span and each of its exons is marked with that or is as it was.
+// It has given out no more ids than a gene can have exons.
 pub spec fn follows(before: Gene, after: Gene) -> Bool {
   after.revision == before.revision + 1
     and is_same_gene(before, after)
+    and after.layout.ids_used - before.layout.ids_used <= 1000
     and (after.layout.span_edited_at == after.revision
       or has_same_span(before.layout, after.layout))
     and every exon in after.layout.exons {

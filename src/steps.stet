@@ -62,6 +62,14 @@ pub fn Step.apply(self, edit draft: Layout) {
     draft.ids_used == old draft.ids_used + if self is :split(_, _) { 1 } else { 0 }
   }
 
+  // An exon that the edit has created stays, since no step names it.
+  claim every ids_before in 0..=old draft.ids_used {
+    if succeeds and every id: ExonId { not names(self, id) or Int(id) <= ids_before } {
+      rules.count_after(draft, ids_before) - rules.count_after(old draft, ids_before)
+        == draft.ids_used - old draft.ids_used
+    }
+  }
+
   // The exons that it doesn't name are left alone, and any new one has the mark of one that it
   // does.
   claim every exon in old draft.exons { names(self, exon.id) or draft.exons.has(exon) }
