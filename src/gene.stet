@@ -75,7 +75,6 @@ pub fn Gene.new(outline: Outline) -> Gene {
 pub fn Gene.has(self, exon: Exon) -> Bool {
   claim result == @layout.exons.has(exon)
 
-  proof rules.exons_are_apart(@layout)
   @layout.exons.get(@layout.exons.partition_point(each => each.span.low < exon.span.low)) == exon
 }
 

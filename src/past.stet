@@ -97,6 +97,11 @@ pub fn Past.record(edit self, before: Gene, after: Gene) {
   if after.layout.span_edited_at == after.revision {
     @spans.push(EarlierSpan { span, edited_at: span_edited_at, replaced_at: after.revision })
   }
+
+  // The proof is slow unless the spans are taken by themselves.
+  prove every models: List<Gene> {
+    if (old self).keeps(models, before) { @keeps_spans(models + [after], after) }
+  }
 }
 
 // This takes one pass over both models, since every edit waits for it.
@@ -347,7 +352,6 @@ fn Change.take_back(self, edit found: List<Exon>, revision: Int, had_at: Int) {
   } by {
     parts_make_the_whole(before, after, revision)
     prove every exon in @exons { exon.edited_at <= had_at }
-    prove every exon in untouched_in(after) { exon.edited_at <= had_at }
   }
 }
 
@@ -403,8 +407,4 @@ proof fn sorting_gives_the_model(model: Gene, sorted: [Exon]) {
   require is_permutation(sorted, there_at(model.layout.exons, model.revision))
   require sorted.sorted((one, other) => one.span.low < other.span.low)
   claim sorted == model.layout.exons
-
-  rules.exons_are_apart(model.layout)
-  filter_all(model.layout.exons, exon => exon.edited_at <= model.revision)
-  permutation_sorted(sorted, model.layout.exons, (one, other) => one.span.low < other.span.low)
 }

@@ -269,8 +269,6 @@ pub proof fn ids_dont_affect_flaws(draft: Layout, revision: Int, ids_used: Int, 
     coding_length_before(known, at) == coding_length_before(draft, at)
       and breaks_frame(known, revision, at) == breaks_frame(draft, revision, at)
   }
-
-  phases_dont_affect_lengths(draft, known)
 }
 
 pub spec fn have_same_spans(these: [Exon], those: [Exon]) -> Bool {

@@ -79,9 +79,6 @@ fn Undo.going_down_to(self, stays: Exon) -> Exon? {
   later = @after.layout.exons
   to = try earlier.get(earlier.partition_point(exon => exon.span.low <= stays.span.high) - 1)
   from = try later.get(later.partition_point(exon => exon.span.low <= stays.span.high))
-  prove every exon in earlier {
-    exon.span.low > stays.span.high or exon.span.low <= to.span.low
-  }
 
   prove every exon in later {
     exon.span.low <= stays.span.high or exon.span.low >= from.span.low
@@ -107,13 +104,6 @@ fn Undo.going_up_to(self, stays: Exon) -> Exon? {
   later = @after.layout.exons
   to = try earlier.get(earlier.partition_point(exon => exon.span.high < stays.span.low))
   from = try later.get(later.partition_point(exon => exon.span.high < stays.span.low) - 1)
-  prove every exon in earlier {
-    exon.span.high < stays.span.low or exon.span.high >= to.span.high
-  }
-
-  prove every exon in later {
-    exon.span.high >= stays.span.low or exon.span.high <= from.span.high
-  }
 
   if @restores(to) and @takes_back(from) { to } else { none }
 }

@@ -193,15 +193,7 @@ pub proof fn exons_go_by_the_ids_they_had(draft: Layout, latest: Gene, undo: Und
       or any was in undo.before.layout.exons { was.id == exon.id and was.span == exon.span }
   }
 
-  earlier = undo.before.layout.exons
-  rules.exons_are_apart(undo.before.layout)
-  prove every was in earlier {
-    if is_restored(undo, was) and has_exon(undo.after.layout, was.id) {
-      Int(was.id) <= latest.layout.ids_used
-    }
-  }
-
-  prove every at, was in earlier {
+  prove every at, was in undo.before.layout.exons {
     every exon in draft.exons {
       if is_restored_as(exon, latest, undo, at) {
         (origins(undo).get(Int(exon.id) - latest.layout.ids_used - 1) else exon.id) == was.id
@@ -239,8 +231,6 @@ proof fn origins_are_in_order(undo: Undo, at: Int) {
   earlier = undo.before.layout.exons
   later = undo.after.layout
   filter_join(earlier[..at], earlier[at..], exon => not has_exon(later, exon.id))
-  filter_join([was], earlier[at + 1..], exon => not has_exon(later, exon.id))
-  prove earlier[..at] + earlier[at..] == earlier and [was] + earlier[at + 1..] == earlier[at..]
   prove earlier[..at].filter(exon => not has_exon(later, exon.id)).size == removed_among(undo, at)
 }
 
