@@ -7,7 +7,7 @@ Curators connect over TCP and edit the exons of gene models together. Each edit 
 
 There's no sign-in or encryption, so listen only where everyone who can connect may edit. Stop the server before you move or replace its data folder, or a confirmed edit can be left behind. A build from before the `span` step can't open data that this one has saved.
 
-SIGTERM stops the server. It saves everything whole first, and waits up to 3 minutes for that, so have your service manager wait longer before it kills. **Upgrade only after an exit with 0.**
+SIGTERM stops the server. It saves everything whole first, and waits up to 3 minutes for that, and then for any call that the disk is still busy with. So have your service manager wait longer before it kills. **Upgrade only after an exit with 0.**
 
 | Exit code | Meaning |
 |-|-|
@@ -80,7 +80,7 @@ A `span` can stand alone, or go before or after other steps, and if there are se
 
 `HISTORY` gives each revision's exons, which are those that it touched, created or removed, by ascending id. One with none is listed as `3:`. Its reply can be over a megabyte. A gene that was saved before the server kept history has one from the revision that it had then.
 
-An earlier revision is checked whenever it's rebuilt. If someone has altered it in the saved data, and corrected the checksum, a `GET` or an `UNDO` that needs it gets `no-history` and changes nothing. **An alteration that leaves a valid model isn't noticed.** `HISTORY` rebuilds no model, so it lists what's saved, unless that has a revision creating over 1,000 exons.
+An earlier revision is checked whenever it's rebuilt. If someone has made it invalid in the saved data, and corrected the checksum, a `GET` or an `UNDO` that needs it gets `no-history` and changes nothing. **An alteration that leaves a valid model isn't noticed.** `HISTORY` rebuilds no model, so it lists what's saved, and only gets `no-history` if that has a revision creating over 1,000 exons. A history that can't be read at all, as with a span whose ends are reversed, counts as damage at start-up.
 
 `UNDO` takes back the revisions from `first` to `last`, as one new revision.
 - Each of their exons gets the ends that it had just before `first`. One that they created goes away, and one that they removed comes back under a new id, given from the lowest position up. If they moved the start or the stop, or set the span, that goes back too. Everything else stays as it is in the latest model.
@@ -104,7 +104,7 @@ A rejection is `ERR`, a code, and perhaps a reason. If it's about an exon, the n
 | `unknown` | The disk failed, and the edit may have been saved. Every connection is then closed |
 | `syntax` | The line isn't a request, or is over 64 KB. The connection is then closed |
 
-Before either close you get every reply that you're owed, whole, and then the end of the connection. Whatever else you've written, or go on to write, is dropped. Close your side when you come to the end. If you don't, the server closes it 60 s after your system has taken the last reply, or sooner if it takes none of what's waiting for 60 s.
+Before either close you get every reply that you're owed, whole, and then the end of the connection. Whatever else you've written, or go on to write, is dropped. Close your side when you come to the end. If you don't, the server closes it once your system has had the last reply for 60 s, or has gone 60 s without taking any of what's waiting.
 
 If you get `unknown` or no reply, it's safe to reconnect and send the same edit or undo. If it was saved, it conflicts with itself. Someone else's edit can cause the same conflict, so `GET` the gene to see which it was.
 
