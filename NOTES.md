@@ -1,8 +1,5 @@
 # Notes
 
-## Open questions
-- **Is 101 good enough for a stop that runs out of memory partway through its save?** The engine usually sees that a state is too large, and the stop exits with 1. Just under that size it can try and run out, as with 1,500 edits of 1,000 exons in 256 MB. The runtime then logs why and exits with 101, which the server can't catch. README.md treats that like a 1. Saving the genome in rows would rule it out, but changes the saved format.
-
 ## What must always hold
 1. My work is never overwritten by someone who hadn't seen it. An edit based on an older revision is accepted only if it shares no exon with any edit accepted since, and they don't both set the span.
 2. In every saved model, the exons are sorted, don't overlap and lie within the gene.
