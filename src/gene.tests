@@ -81,6 +81,15 @@ test "a stale edit is accepted only if no later edit touched its exons" {
   expect revise(edit genome, 2, "move 3 301-400").starts_with("r5 ")
 }
 
+test "a stale edit's exons are found on the latest model" {
+  var genome = genome_after(["CREATE t chr1 + 1-100 2 4 1-10 51-60", "EDIT t 1 move 2 71-80"])
+  expect ask(edit genome, "EDIT t 1 stop 54; stop 4")
+    == "OK t 3 chr1 + 1-100 2 4 1:1-10:0 2:71-80:0"
+  expect ask(edit genome, "EDIT t 1 stop 75; stop 4")
+    == "ERR conflict exon 1 was edited in revision 3"
+  expect ask(edit genome, "HISTORY t") == "OK 2 2:2 3:1"
+}
+
 test "two disjoint edits can't add up to an overlap" {
   var genome = genome_on("+")
   expect revise(edit genome, 1, "move 4 501-660").starts_with("r2 ")
@@ -150,6 +159,16 @@ test "once a split is accepted, its higher part goes by its own id" {
     == "OK p 2 chr1 + 101-600 151 560 1:101-200:0 2:301-310:2 4:341-400:0 3:501-600:0"
   expect ask(edit genome, "EDIT p 2 move 4 341-520")
     == "ERR overlap exon 3 doesn't begin after exon 4 ends"
+}
+
+test "on the reverse strand, a split's higher part is upstream, and is named in the same way" {
+  var genome = genome_after(["CREATE r chr1 - 101-600 560 151 101-200 301-400 501-600"])
+  expect ask(edit genome, "EDIT r 1 move 1 101-199; split 1 111-120")
+    == "ERR phase exon 1 ends the coding region 2/3 into a codon"
+  expect ask(edit genome, "EDIT r 1 split 1 111-120")
+    == "OK r 2 chr1 - 101-600 560 151 1:101-110:0 4:121-200:1 2:301-400:0 3:501-600:0"
+  expect ask(edit genome, "EDIT r 2 move 4 121-199")
+    == "ERR phase exon 4 ends the coding region 2/3 into a codon"
 }
 
 test "a stale edit conflicts with both parts of a split, and with both sides of a merge" {

@@ -116,6 +116,21 @@ test "a request that needs a revision which isn't valid gets no-history, and cha
   expect ask(edit genome, "GET g") == "OK g 2 chr1 + 1-1000 1 3 1:1-50:0 2:101-160:0 3:201-250:0"
 }
 
+test "an undo can reach across a revision that isn't valid" {
+  var genome = altered(genome_after(g_requests + ["EDIT g 2 move 2 101-170"]), "g", past => {
+    past.changes[1].exons[0].span = Span { low: 32, high: 160 }
+  })
+
+  for line in ["GET g 2", "UNDO g 2", "UNDO g 3"] {
+    expect ask(edit genome, line) == "ERR no-history"
+  }
+
+  expect ask(edit genome, "GET g 1") == "OK g 1 chr1 + 1-1000 1 3 1:1-50:0 2:101-150:0 3:201-250:0"
+  expect ask(edit genome, "HISTORY g") == "OK 2 2:2 3:2"
+  expect ask(edit genome, "UNDO g 2-3")
+    == "OK g 4 chr1 + 1-1000 1 3 1:1-50:0 2:101-150:0 3:201-250:0"
+}
+
 test "each rule for a model is checked as an earlier revision is rebuilt" {
   var genome = altered(genome_after(g_requests), "g", past => {
     edit exon = past.changes[0].exons[0]

@@ -39,6 +39,13 @@ test "an exon that was removed comes back under a new id, and an undo can be und
   expect ask(edit genome, "HISTORY abc 6") == "OK 2 7:1,3,5,6 8:1,3,6,7"
 }
 
+test "two exons with no bases between them can be joined and parted again" {
+  var genome = genome_after(["CREATE j chr1 + 1-100 1 9 1-4 5-9"])
+  expect ask(edit genome, "EDIT j 1 merge 1 2") == "OK j 2 chr1 + 1-100 1 9 1:1-9:0"
+  expect ask(edit genome, "UNDO j 2") == "OK j 3 chr1 + 1-100 1 9 1:1-4:0 3:5-9:1"
+  expect ask(edit genome, "HISTORY j") == "OK 2 2:1,2 3:1,3"
+}
+
 const create_rev = "CREATE rev chr1 - 1-1000 560 151 101-200 301-400 501-600"
 
 test "new ids are given from the lowest position up, on the reverse strand too" {
@@ -141,6 +148,16 @@ test undo_first {
   "span 1-1000; move 3 301-401 / span 1-3000" => "ERR conflict the span was edited in revision 3"
   "span 1-2000 / move 4 501-1001"             => "ERR outside exon 4 isn't within the gene"
   "move 4 501-550 / span 1-599"               => "ERR outside exon 4 isn't within the gene"
+}
+
+test "an undo that conflicts on both an exon and the span is told of the exon" {
+  var genome = genome_after([
+    "CREATE b chr1 + 1-1000 1 3 1-50 101-150",
+    "EDIT b 1 span 1-2000; move 2 101-160",
+    "EDIT b 2 span 1-3000; move 2 101-170",
+  ])
+  expect ask(edit genome, "UNDO b 2") == "ERR conflict exon 2 was edited in revision 3"
+  expect ask(edit genome, "UNDO b 2-3") == "OK b 4 chr1 + 1-1000 1 3 1:1-50:0 2:101-150:0"
 }
 
 test "in a rejection, an exon that would come back goes by the id that it had" {

@@ -7,10 +7,15 @@ import unix
 
 pub data Server { process: exec.Child, port: net.Port }
 
-// Starts it on a port that's free, and returns once it's listening.
-pub fn Server.start(folder: Str, memory: Str = "4G") -> Server {
+// The command that runs it on a port that's free, with these other options.
+pub fn server_command(options: [Text]) -> exec.Command {
   program = Env.get("PROGRAM") else panic("PROGRAM isn't set")
-  command = exec.any_program(program, ["--listen", "127.0.0.1:0", "--data", folder])
+  exec.any_program(program, ["--listen", "127.0.0.1:0"] + options)
+}
+
+// Returns once it's listening.
+pub fn Server.start(folder: Str, memory: Str = "4G") -> Server {
+  command = server_command(["--data", folder])
   settings = [exec.any_env("STET_MEMORY", memory)]
   :started(process) = exec.start(command, exec.Start { output: :pipe, error: :inherit, settings })
     else panic("the server didn't start")
