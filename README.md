@@ -141,7 +141,7 @@ The proofs go from a parsed request to its answer and the models that it leaves.
 - The past never changes. Whatever requests follow, `GET` with a revision answers with the model that was answered then, and is refused only if that revision isn't kept or doesn't exist yet.
 - `HISTORY` answers with the right page of revisions. Each has the ids of the exons that it touched or removed, and the ids that it gave out.
 
-**Any series of accepted edits to a gene, with undos among them** (src/history.stet)
+**Any series of accepted edits to a gene, with undos among them** (src/series.stet)
 - A stale edit shares no exon with any edit accepted since its revision. That includes exons which those edits created or removed. Each edit's exons are found on the model that it was applied to.
 - Nobody moves the start without having seen the last edit that moved it. The same goes for the stop, and for the span.
 - An edit or an undo that's sent again is never accepted twice.

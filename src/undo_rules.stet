@@ -7,7 +7,7 @@ import ./rules { has_exon }
 import ./undo { Undo }
 
 // ## What an undo takes back
-// history.stet proves that this is the work of the revisions that it names.
+// series.stet proves that this is the work of the revisions that it names.
 
 // The revisions left the exon like this.
 pub spec fn is_taken_back(undo: Undo, exon: Exon) -> Bool {

@@ -1,6 +1,6 @@
-// What follows for a gene's whole history from the claims about one edit or undo. The server judges
-// both by a mark on each exon and on the span, and these proofs show that the marks are as good as
-// a record of every edit. Here an undo is one kind of edit.
+// What follows for a series of edits to a gene, from the claims about one edit or undo. The server
+// judges both by a mark on each exon and on the span, and these proofs show that the marks are as
+// good as a record of every edit. Here an undo is one kind of edit.
 import ./coordinates { Position }
 import ./edit_rules { does_no_harm, is_touched, names }
 import ./gene { Gene }
@@ -10,12 +10,12 @@ import ./steps { Step }
 import ./undo { Undo }
 import ./undo_rules { is_restored, is_taken_back }
 
-pub spec type Request = revise(base: Revision, steps: List<Step>) | undo(Undo)
+pub spec type Edit = revise(base: Revision, steps: List<Step>) | undo(Undo)
 
-pub spec data Accepted { before: Gene, request: Request, after: Gene }
+pub spec data Accepted { before: Gene, request: Edit, after: Gene }
 
 // Each edit does what `Genome.execute` claims, to the gene that the one before it left.
-pub spec fn is_history(edits: [Accepted]) -> Bool {
+pub spec fn is_series(edits: [Accepted]) -> Bool {
   every at, it in edits {
     is_as_claimed(it)
       and (at == 0 or it.before == edits[at - 1].after)
@@ -65,7 +65,7 @@ pub spec fn has_among_its_exons(accepted: Accepted, id: ExonId) -> Bool {
 
 // A stale edit shares no exon with any edit that was accepted since its revision.
 pub proof fn stale_edits_are_disjoint(edits: [Accepted], earlier: Int, later: Int, id: ExonId) {
-  require is_history(edits), was_unseen(edits, earlier, later)
+  require is_series(edits), was_unseen(edits, earlier, later)
   claim not (has_among_its_exons(edits[earlier], id) and has_among_its_exons(edits[later], id))
 
   models_descend(edits, edits.size)
@@ -92,7 +92,7 @@ pub proof fn coding_ends_arent_overwritten(
   later: Int,
   end: CodingEnd,
 ) {
-  require is_history(edits), was_unseen(edits, earlier, later)
+  require is_series(edits), was_unseen(edits, earlier, later)
   claim not (moves(edits[earlier], end) and moves(edits[later], end))
 
   if moves(edits[earlier], end) and moves(edits[later], end) {
@@ -112,7 +112,7 @@ pub spec fn sets_span(accepted: Accepted) -> Bool {
 
 // Nobody sets the span without having seen it set, whatever it has been set to since.
 pub proof fn spans_arent_overwritten(edits: [Accepted], earlier: Int, later: Int) {
-  require is_history(edits), was_unseen(edits, earlier, later)
+  require is_series(edits), was_unseen(edits, earlier, later)
   claim not (sets_span(edits[earlier]) and sets_span(edits[later]))
 
   models_descend(edits, edits.size)
@@ -125,7 +125,7 @@ pub proof fn spans_arent_overwritten(edits: [Accepted], earlier: Int, later: Int
 
 // An edit that's sent again isn't accepted again, whatever was accepted in between.
 pub proof fn no_edit_is_accepted_twice(edits: [Accepted], earlier: Int, later: Int) {
-  require is_history(edits), 0 <= earlier < later < edits.size
+  require is_series(edits), 0 <= earlier < later < edits.size
   claim edits[later].request != edits[earlier].request
 
   if edits[later].request == edits[earlier].request {
@@ -152,7 +152,7 @@ pub proof fn no_edit_is_accepted_twice(edits: [Accepted], earlier: Int, later: I
 
 // An id that has gone never comes back.
 pub proof fn ids_are_never_reused(edits: [Accepted], earlier: Int, later: Int, id: ExonId) {
-  require is_history(edits), 0 <= earlier <= later < edits.size
+  require is_series(edits), 0 <= earlier <= later < edits.size
   require has_exon(edits[earlier].before.layout, id), not has_exon(edits[earlier].after.layout, id)
   claim not has_exon(edits[later].after.layout, id)
     and Int(id) <= edits[later].after.layout.ids_used
@@ -163,7 +163,7 @@ pub proof fn ids_are_never_reused(edits: [Accepted], earlier: Int, later: Int, i
 // An exon that isn't one of an edit's, or that was edited after its base, is left as it was, with
 // as many coding bases.
 pub proof fn other_work_is_kept(edits: [Accepted], at: Int, exon: Exon) {
-  require is_history(edits), 0 <= at < edits.size, edits[at].before.layout.exons.has(exon)
+  require is_series(edits), 0 <= at < edits.size, edits[at].before.layout.exons.has(exon)
   require not has_among_its_exons(edits[at], exon.id) or exon.edited_at > base_of(edits[at])
   claim edit_rules.is_kept(exon, edits[at].before.layout, edits[at].after.layout)
 
@@ -179,7 +179,7 @@ pub proof fn other_work_is_kept(edits: [Accepted], at: Int, exon: Exon) {
 // An exon differs between the two ends of a range of revisions exactly if it's one of theirs.
 // That's how an undo finds its exons, and with a range of one, how HISTORY does.
 pub proof fn a_range_changes_just_its_exons(edits: [Accepted], first: Int, last: Int, exon: Exon) {
-  require is_history(edits), 0 <= first <= last < edits.size
+  require is_series(edits), 0 <= first <= last < edits.size
   require edits[first].before.layout.exons.has(exon) or edits[last].after.layout.exons.has(exon)
   claim (edits[first].before.layout.exons.has(exon) and edits[last].after.layout.exons.has(exon))
     == every at in first..=last { not has_among_its_exons(edits[at], exon.id) }
@@ -200,7 +200,7 @@ pub proof fn a_range_changes_just_its_exons(edits: [Accepted], first: Int, last:
 
 // Likewise, an undo restores the span exactly if one of its revisions set that.
 pub proof fn a_range_changes_the_span_if_it_set_it(edits: [Accepted], first: Int, last: Int) {
-  require is_history(edits), 0 <= first <= last < edits.size
+  require is_series(edits), 0 <= first <= last < edits.size
   claim undo_rules.restores_span(Undo { before: edits[first].before, after: edits[last].after })
     == any at in first..=last { sets_span(edits[at]) }
   decreases last
@@ -260,7 +260,7 @@ spec fn is_sound(it: Accepted) -> Bool {
 }
 
 proof fn models_descend(edits: [Accepted], count: Int) {
-  require is_history(edits), 0 <= count <= edits.size
+  require is_series(edits), 0 <= count <= edits.size
   claim every at in 0..count { is_sound(edits[at]) }
   claim every to in 0..count {
     every from in 0..=to {
