@@ -49,10 +49,7 @@ fn Past.entry(self, latest: Gene, at: Size) -> Entry {
   // Only an altered history says so, and listing all those ids could use up the memory.
   if ids_used_after - @changes[at].ids_used > max_exons { fail Refusal.no_history }
 
-  Entry {
-    revision: latest.revision - (@changes.size - 1 - at),
-    exons: @changes[at].exon_ids(ids_used_after),
-  }
+  Entry { revision: @revision_after(latest, at + 1), exons: @changes[at].exon_ids(ids_used_after) }
 }
 
 fn Change.exon_ids(self, ids_used_after: Size) -> List<ExonId> {

@@ -124,7 +124,14 @@ fn replaced_exons(before: Gene, after: Gene) -> List<Exon> {
   replaced
 }
 
-// How many of the changes had been made by `revision`.
+// The revision that the first `count` changes left, which the change at that index replaced.
+fn Past.revision_after(self, latest: Gene, count: Size) -> Int {
+  proved require count <= @changes.size
+
+  latest.revision - (@changes.size - count)
+}
+
+// The other way around: how many of the changes had been made by `revision`.
 fn Past.count_at(self, latest: Gene, revision: Revision) -> Size {
   if revision > latest.revision { fail Refusal.future_revision(latest.revision) }
   Size.of(@changes.size - (latest.revision - revision)) else fail Refusal.no_history

@@ -47,7 +47,7 @@ fn Past.layout_after(self, latest: Gene, count: Size) -> Layout {
     layout.exons = @exons_after(latest, count)
   }
 
-  revision = latest.revision - (@changes.size - count)
+  revision = @revision_after(latest, count)
   if @spans.get(@spans.partition_point(each => each.replaced_at <= revision)) is some(earlier) {
     layout.span = earlier.span
     layout.span_edited_at = earlier.edited_at
@@ -64,7 +64,7 @@ fn Past.exons_after(self, latest: Gene, count: Size) -> List<Exon> {
     if @keeps(models, latest) { result == models[count].layout.exons }
   }
 
-  revision = latest.revision - (@changes.size - count)
+  revision = @revision_after(latest, count)
   whole = @changes[count..].find_where(change => change.untouched is not none)
   end = if whole is some(at) { count + at + 1 } else { @changes.size }
 
@@ -81,7 +81,7 @@ fn Past.exons_after(self, latest: Gene, count: Size) -> List<Exon> {
       }
     }
 
-    @changes[at].take_back(edit exons, revision, had_at: latest.revision - (@changes.size - at))
+    @changes[at].gather_earlier_exons(edit exons, revision, had_at: @revision_after(latest, at))
   }
 
   exons.sort_by(exon => exon.span.low)
@@ -101,7 +101,7 @@ spec fn there_at(exons: [Exon], revision: Int) -> [Exon] {
 
 // `found` has the exons from `revision` that this change left, or none if it keeps those itself.
 // This adds the rest of those that the gene had just before it, at `had_at`.
-fn Change.take_back(self, edit found: List<Exon>, revision: Int, had_at: Int) {
+fn Change.gather_earlier_exons(self, edit found: List<Exon>, revision: Int, had_at: Int) {
   claim every before: Gene, after: Gene {
     if @is_between(before, after)
         and revision <= had_at
