@@ -2,12 +2,12 @@
 import net
 import streams { LineReader }
 import ./genome { Request }
+import ./pacing
 import ./requests
 
 const max_line_bytes = 64 << 10
 
-// A client can't hold up the others for longer than this many requests take.
-const max_requests_per_round = 16
+pub type ClientId = distinct Int
 
 // Whether more of a client's requests can come. Those before a bad line are still answered.
 pub type Intake = open | ended | bad_line
@@ -18,7 +18,7 @@ pub type Client {
   lines: LineReader = LineReader.new_fail_fast(max_line_bytes),
   has_stopped_sending: Bool = false,
   has_input_to_parse: Bool = false,
-  postponed: Request? = none,  // It's been parsed, and begins the next round.
+  postponed: Request? = none,  // It was parsed too late to have a share to itself.
   pub intake: Intake = :open,
   pub is_behind: Bool = false,  // Its requests wait until it has read what it was sent.
 }
@@ -40,13 +40,12 @@ pub fn Client.needs_input(self) -> Bool { not @has_input_to_parse }
 
 pub fn Client.is_ready(self) -> Bool { @has_input_to_parse and not @is_behind }
 
-// Returns this client's share of the next round. A HISTORY is a whole share, since its reply can be
-// over a megabyte.
+// Returns this client's share of the next round. pacing.stet says why that's limited.
 pub fn Client.take_requests(edit self) -> List<Request> {
   var taken = List<Request>()
-  while @is_ready() and taken.size < max_requests_per_round {
+  while @is_ready() and taken.size < pacing.max_requests_per_share {
     request = @postponed.take() else @next_request() else break
-    if request is :look_up(:history(_, _)) {
+    if pacing.takes_whole_share(request) {
       if taken.is_empty() { taken.push(request) } else { @postponed = request }
       break
     }

@@ -5,8 +5,9 @@ import conns { Conns }
 import net
 import tasks
 import server/state_machine
-import ./client { Client }
+import ./client { Client, ClientId }
 import ./genome { Engine, Request }
+import ./pacing
 import ./parting { Parting }
 import ./replies
 
@@ -16,21 +17,12 @@ const drain_timeout = 3s
 // No event says when a parting client has taken its replies, so the loop looks this often.
 const parting_interval = 1s
 
-// With this much unsent, a client's requests wait for it to catch up.
-const unsent_bytes_to_pause = 64 << 10
-
-// Notices can't wait, so with this much it's disconnected. It's more than one round's replies, or
-// its notices, can add.
-const unsent_bytes_to_drop = 2 << 20
-
 const limits = conns.Limits {
-  max_unsent_bytes: unsent_bytes_to_pause,
+  max_unsent_bytes: pacing.max_unsent_bytes,
   max_connections: 256,
   idle_timeout: 24h,  // A curator may only listen for hours.
   write_timeout: 60s,
 }
-
-type ClientId = distinct Int
 
 type Hub {
   sockets: Conns<ClientId> = Conns<ClientId>.new(limits),
@@ -98,9 +90,11 @@ fn Hub.answer_requests(edit self) {
   outcomes = tasks.uncanceled(batch_timeout, () => state_machine.call_all(Engine, batch))
   for index, reply in outcomes {
     sender = senders.get(index) else panic("the engine gives one reply for each request")
-    @send_reply(sender, replies.text(reply))
+    @send(sender, replies.text(reply))
     if reply is :answered(model) { @tell_others(sender, replies.notice(model)) }
   }
+
+  @mark_those_behind()
 
   // An edit may have been saved with no notice, so clients have to reconnect and read again.
   if outcomes.any(reply => reply is :failed(cause) and not cause.had_no_effect()) {
@@ -117,24 +111,16 @@ fn Hub.tell_others(edit self, sender: ClientId, notice: Str) {
   }
 }
 
-// A send of any length is taken if nothing is waiting. So a long line's ending is sent separately,
-// which shows that the client is behind before it's sent another.
-fn Hub.send_reply(edit self, id: ClientId, line: Str) {
-  if line.size <= unsent_bytes_to_pause { return @send(id, line) }
-
-  @send(id, line.trim_suffix("\n"))
-  @send(id, "\n")
+fn Hub.send(edit self, id: ClientId, line: Str) {
+  pacing.send_or_disconnect(edit @sockets, id, line)
 }
 
-fn Hub.send(edit self, id: ClientId, line: Str) {
-  if @sockets.send(id, line) is not :full { return }
-
-  // Because of that :full, a :writable event will say when the client has caught up.
-  edit client = @clients.get(id) else panic("an open socket has a client")
-  client.is_behind = true
-  @sockets.set_max_unsent(id, unsent_bytes_to_drop)
-  if @sockets.send(id, line) is :full { @sockets.abort(id) }
-  @sockets.set_max_unsent(id, unsent_bytes_to_pause)
+fn Hub.mark_those_behind(edit self) {
+  for id, edit client in @clients {
+    if not client.is_behind {
+      client.is_behind = pacing.has_fallen_behind(edit @sockets, id)
+    }
+  }
 }
 
 fn Hub.part_with_finished(edit self) {
