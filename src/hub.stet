@@ -6,7 +6,7 @@ import net
 import tasks
 import server/state_machine
 import ./client { Client, ClientId }
-import ./genome { Engine, Request }
+import ./genome { Engine, Reply, Request }
 import ./pacing
 import ./parting { Parting }
 import ./replies
@@ -30,6 +30,9 @@ type Hub {
   partings: Map<ClientId, Parting> = Map(),  // These are no longer among the clients.
   accepted_count: Int = 0,
 }
+
+// One round's requests, and the client that sent each.
+data Batch { senders: List<ClientId> = [], requests: List<Request> = [] }
 
 // Serves clients until the program is told to stop, and then sends what they're still owed.
 pub fn serve(listener: net.Conn) {
@@ -76,32 +79,33 @@ fn Hub.handle_events(edit self) {
 }
 
 fn Hub.answer_requests(edit self) {
-  var senders = List<ClientId>(), batch = List<Request>()
+  Batch { senders, requests } = @take_batch()
+  if requests.is_empty() { return }
+
+  // A shutdown lets the batch finish, so that its senders learn what became of it.
+  outcomes = tasks.uncanceled(batch_timeout, () => state_machine.call_all(Engine, requests))
+  @send_replies(senders, outcomes)
+  @mark_those_behind()
+  if outcomes.any(is_in_doubt) { @end_every_connection() }
+}
+
+fn Hub.take_batch(edit self) -> Batch {
+  var batch = Batch {}
   for id, edit client in @clients {
     for request in client.take_requests() {
-      senders.push(id)
-      batch.push(request)
+      batch.senders.push(id)
+      batch.requests.push(request)
     }
   }
 
-  if batch.is_empty() { return }
+  batch
+}
 
-  // A shutdown lets the batch finish, so that its senders learn what became of it.
-  outcomes = tasks.uncanceled(batch_timeout, () => state_machine.call_all(Engine, batch))
+fn Hub.send_replies(edit self, senders: [ClientId], outcomes: [Reply]) {
   for index, reply in outcomes {
     sender = senders.get(index) else panic("the engine gives one reply for each request")
     @send(sender, replies.text(reply))
     if reply is :answered(model) { @tell_others(sender, replies.notice(model)) }
-  }
-
-  @mark_those_behind()
-
-  // An edit may have been saved with no notice, so clients have to reconnect and read again.
-  if outcomes.any(reply => reply is :failed(cause) and not cause.had_no_effect()) {
-    Log.line("closing every connection, since an edit may or may not have been saved")
-    for _, edit client in @clients {
-      if client.intake is :open { client.intake = :ended }
-    }
   }
 }
 
@@ -123,16 +127,25 @@ fn Hub.mark_those_behind(edit self) {
   }
 }
 
-fn Hub.part_with_finished(edit self) {
-  for id in @clients.keys() {
-    client = @clients.get(id) else panic("parting with one client removes no other")
-    if client.intake is :open { continue }
+fn is_in_doubt(reply: Reply) -> Bool { reply is :failed(cause) and not cause.had_no_effect() }
 
-    @partings[id] = Parting.new(client.socket)
+// An edit that's in doubt may have been saved with no notice, so clients have to reconnect and read
+// again. One that has sent a bad line is still told so.
+fn Hub.end_every_connection(edit self) {
+  Log.line("closing every connection, since an edit may or may not have been saved")
+  for _, edit client in @clients {
+    if client.intake is :open { client.intake = :ended }
+  }
+}
+
+fn Hub.part_with_finished(edit self) {
+  finished = @clients.filter_map((id, client) => if client.intake is :open { none } else { id })
+  for id in finished {
+    client = @clients.swap_remove(id) else panic("parting with one client removes no other")
     if client.intake is :bad_line { @send(id, replies.bad_syntax) }
     @sockets.pause(id, false)
     @sockets.shutdown(id)
-    _ = @clients.swap_remove(id)
+    @partings[id] = Parting.new(client.socket)
   }
 }
 
