@@ -162,29 +162,30 @@ pub fn Genome.execute(edit self, command: Command) -> Model fails Refusal {
   }
 
   match command {
-    :create(name, outline) => {
-      if @genes.has(name) { fail Refusal.exists }
-      gene = Gene.new(outline)
-      @genes[name] = gene
-      @names_by_chromosome.get_or_insert(gene.chromosome, []).push(name)
-      Model { name, gene }
-    }
-    :revise(name, base, steps) => {
-      edit gene = @genes.get(name) else fail Refusal.no_gene
-      before = copy gene
-      gene.apply(base, steps)
-      @pasts.get_or_insert(name, Past.new()).record(before, gene)
-      Model { name, gene }
-    }
+    :create(name, outline) => @create(name, outline)
+    :revise(name, base, steps) => @update(name, gene => gene.apply(base, steps))
     :undo(name, range) => {
-      edit gene = @genes.get(name) else fail Refusal.no_gene
-      undo = (@pasts.get(name) else no_past).undo_of(gene, range)
-      before = copy gene
-      gene.undo(undo)
-      @pasts.get_or_insert(name, Past.new()).record(before, gene)
-      Model { name, gene }
+      undo = @past_of(name).undo_of(@latest(name), range)
+      @update(name, gene => gene.undo(undo))
     }
   }
+}
+
+fn Genome.create(edit self, name: Name, outline: Outline) -> Model {
+  if @genes.has(name) { fail Refusal.exists }
+  gene = Gene.new(outline)
+  @genes[name] = gene
+  @names_by_chromosome.get_or_insert(gene.chromosome, []).push(name)
+  Model { name, gene }
+}
+
+// Has `change` make the gene's next revision, and adds the one that it replaces to the past.
+fn Genome.update(edit self, name: Name, change: fn(edit Gene) fails Refusal) -> Model {
+  edit gene = @genes.get(name) else fail Refusal.no_gene
+  before = copy gene
+  change(edit gene)
+  @pasts.get_or_insert(name, Past.new()).record(before, gene)
+  Model { name, gene }
 }
 
 pub fn Genome.look_up(self, query: Query) -> Found {
@@ -232,15 +233,15 @@ pub fn Genome.look_up(self, query: Query) -> Found {
       }
   }
 
+  @find(query) catch refusal { :refused(refusal) }
+}
+
+fn Genome.find(self, query: Query) -> Found {
   match query {
-    :get(name) => :model(Model { name, gene: @genes.get(name) else return :refused(:no_gene) })
-    :get_at(name, revision) => {
-      :model(Model { name, gene: @gene_at(name, revision) }) catch refusal { :refused(refusal) }
-    }
-    :history(name, after) => {
-      latest = @genes.get(name) else return :refused(:no_gene)
-      :history(@past_of(name).entries(latest, after)) catch refusal { :refused(refusal) }
-    }
+    :get(name) => :model(Model { name, gene: @latest(name) })
+    :get_at(name, revision) =>
+      :model(Model { name, gene: @past_of(name).gene_at(@latest(name), revision) })
+    :history(name, after) => :history(@past_of(name).entries(@latest(name), after))
     :list(chromosome, skip) => {
       names = @names_by_chromosome.get(chromosome) else return :revisions([])
       page = names[min(skip, names.size)..].first_items(max_listed)
@@ -249,10 +250,7 @@ pub fn Genome.look_up(self, query: Query) -> Found {
   }
 }
 
-fn Genome.gene_at(self, name: Name, revision: Revision) -> Gene {
-  latest = @genes.get(name) else fail Refusal.no_gene
-  @past_of(name).gene_at(latest, revision)
-}
+fn Genome.latest(self, name: Name) -> read Gene { @genes.get(name) else fail Refusal.no_gene }
 
 fn Genome.past_of(self, name: Name) -> read Past { @pasts.get(name) else no_past }
 
