@@ -224,14 +224,14 @@ pub spec fn is_reason(refusal: Refusal, gene: Gene, base: Revision, steps: [Step
     :merged_by_own_step(id) if not rules.has_exon(layout, id) => false
     else => {
       draft = after_steps(marked(gene, steps), steps) catch fault { return refusal == fault }
-      known = rules.as_known(draft, layout.ids_used, origins(steps))
-      rules.is_flaw(refusal, known, gene.revision + 1)
+      aliased = rules.with_aliases(draft, layout.ids_used, aliases(steps))
+      rules.is_flaw(refusal, aliased, gene.revision + 1)
     }
   }
 }
 
 // The higher part of a split goes by the id of the exon that it's cut from.
-pub spec fn origins(steps: [Step]) -> [ExonId] {
+pub spec fn aliases(steps: [Step]) -> [ExonId] {
   steps.filter_map(step => if step is :split(id, _) { id } else { none })
 }
 

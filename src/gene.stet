@@ -5,7 +5,7 @@ import ./edit_rules { after_steps, is_touched, marked }
 import ./layout { Exon, ExonId, Layout, Revision }
 import ./refusal { Refusal }
 import ./rules
-import ./steps { Steps, split_ids }
+import ./steps { Steps, aliases_for }
 import ./undo { Undo }
 import ./undo_rules
 
@@ -108,7 +108,7 @@ pub fn Gene.apply(edit self, base: Revision, steps: Steps) {
     invariant edit_rules.has_last_span(@layout, steps[..done], draft)
     invariant edit_rules.marks_the_span(@layout, steps, draft, revision)
     invariant edit_rules.bears_mark(draft, revision)
-    invariant draft.ids_used == @layout.ids_used + edit_rules.origins(steps[..done]).size
+    invariant draft.ids_used == @layout.ids_used + edit_rules.aliases(steps[..done]).size
     invariant draft.ids_used == @layout.ids_used + rules.count_after(draft, @layout.ids_used)
 
     proof edit_rules.first_failure_is_final(marked(self, steps), steps, done + 1)
@@ -116,7 +116,7 @@ pub fn Gene.apply(edit self, base: Revision, steps: Steps) {
   }
 
   finish(edit draft, revision) catch flaw {
-    fail flaw.with_known_ids(@layout.ids_used, split_ids(steps))
+    fail flaw.with_aliases(@layout.ids_used, aliases_for(steps))
   }
 
   prove edit_rules.spares_untouched_exons(@layout, steps, draft)
@@ -145,7 +145,7 @@ pub fn Gene.undo(edit self, undo: Undo) {
   revision = next_revision(@revision)
   var draft = undo.draft(self, revision)
   finish(edit draft, revision) catch flaw {
-    fail flaw.with_known_ids(@layout.ids_used, undo.removed_ids())
+    fail flaw.with_aliases(@layout.ids_used, undo.aliases())
   }
 
   @layout = draft

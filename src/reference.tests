@@ -3,8 +3,9 @@
 // server.
 import sim
 
-// `origin` is the exon that it was cut from, or the id that it had before it was brought back.
-pub data Piece { id: Int, low: Int, high: Int, origin: Int? = none }
+// `alias` is the id of the exon that it was cut from, or the id that it had before it was brought
+// back.
+pub data Piece { id: Int, low: Int, high: Int, alias: Int? = none }
 pub data Version { pieces: List<Piece>, start: Int, stop: Int, span: (Int, Int) }
 
 pub type Change =
@@ -115,7 +116,7 @@ pub fn Reference.judge(edit self, proposal: Proposal) -> Verdict {
   for piece in if @sign == "+" { next.pieces.list() } else { next.pieces.reversed() } {
     is_shifted = not exons.has(piece.id) and @phase(next, piece) != @phase(now, piece)
     ends_mid_codon = piece.low <= next.stop <= piece.high and coding_bases(next).size % 3 != 0
-    if is_shifted or ends_mid_codon { return :bad_phase(@known_id(piece)) }
+    if is_shifted or ends_mid_codon { return :bad_phase(@alias_or_id(piece)) }
   }
 
   for at, piece in next.pieces {
@@ -130,8 +131,8 @@ pub fn Reference.judge(edit self, proposal: Proposal) -> Verdict {
 }
 
 // What a rejection calls an exon.
-fn Reference.known_id(self, piece: Piece) -> Int {
-  if piece.id <= @last_id { piece.id } else { piece.origin else panic("a new exon has an origin") }
+fn Reference.alias_or_id(self, piece: Piece) -> Int {
+  if piece.id <= @last_id { piece.id } else { piece.alias else panic("a new exon has an alias") }
 }
 
 fn Reference.place_after(edit self, earlier: Int, id: Int) {
@@ -169,7 +170,7 @@ pub fn Reference.judge_undo(edit self, first: Int, last: Int, reply: Str) -> Boo
       exons.add(id)
     }
 
-    next.pieces.push(Piece { ..piece, id, origin: piece.id })
+    next.pieces.push(Piece { ..piece, id, alias: piece.id })
   }
 
   next.pieces.sort_by(piece => draft.place_of(piece.id))
@@ -177,7 +178,7 @@ pub fn Reference.judge_undo(edit self, first: Int, last: Int, reply: Str) -> Boo
   if @versions[first - 1..last].any(each => each.stop != then.stop) { next.stop = then.stop }
   if sets_span { next.span = then.span }
 
-  var refusals = pieces_outside(next).map(piece => "ERR outside exon {@known_id(piece)} ")
+  var refusals = pieces_outside(next).map(piece => "ERR outside exon {@alias_or_id(piece)} ")
   if not @is_well_formed(next) { refusals.push("ERR overlap ") }
   if not refusals.is_empty() {
     return last < @revision() and refusals.any(refusal => reply.starts_with(refusal))
@@ -226,7 +227,7 @@ fn apply(edit version: Version, change: Change, edit last_id: Int) -> Bool {
       at = pieces.find_where(piece => piece.id == id) else return false
       if not (pieces[at].low < low and high < pieces[at].high) { return false }
       last_id += 1
-      pieces.insert(at + 1, Piece { id: last_id, low: high + 1, high: pieces[at].high, origin: id })
+      pieces.insert(at + 1, Piece { id: last_id, low: high + 1, high: pieces[at].high, alias: id })
       pieces[at].high = low - 1
     }
     :merge(id, next) => {

@@ -25,27 +25,28 @@ pub type Refusal =
   | frameshift(ExonId, from: Phase, to: Phase)  // The edit doesn't touch this exon.
   | partial_codon(ExonId, extra_bases: Phase)   // The coding region ends in this exon, mid-codon.
 
-// The flaw in a draft, as its curator is told of it. The ids after `ids_used` won't be given out
-// now, so their exons go by those in `origins`, in order.
-pub fn Refusal.with_known_ids(self, ids_used: Size, origins: [ExonId]) -> Refusal {
+// A rejected request gives out no ids, so an exon that it would create goes by an alias, which is
+// an id that its curator knows. This renames those exons in a draft's flaw. They have the ids after
+// `ids_used`, and `aliases` has one for each, in order.
+pub fn Refusal.with_aliases(self, ids_used: Size, aliases: [ExonId]) -> Refusal {
   claim every draft: Layout, revision: Int {
     if rules.is_flaw(self, draft, revision) {
-      rules.is_flaw(result, rules.as_known(draft, ids_used, origins), revision)
+      rules.is_flaw(result, rules.with_aliases(draft, ids_used, aliases), revision)
     }
   } by {
-    rules.ids_dont_affect_flaws(draft, revision, ids_used, origins)
+    rules.ids_dont_affect_flaws(draft, revision, ids_used, aliases)
   }
 
   match self {
-    :outside(id) => :outside(known_id(id, ids_used, origins))
+    :outside(id) => :outside(alias_or_id(id, ids_used, aliases))
     :overlap(first, second) =>
-      :overlap(known_id(first, ids_used, origins), known_id(second, ids_used, origins))
-    :partial_codon(id, bases) => :partial_codon(known_id(id, ids_used, origins), bases)
-    :frameshift(id, from, to) => :frameshift(known_id(id, ids_used, origins), from, to)
+      :overlap(alias_or_id(first, ids_used, aliases), alias_or_id(second, ids_used, aliases))
+    :partial_codon(id, bases) => :partial_codon(alias_or_id(id, ids_used, aliases), bases)
+    :frameshift(id, from, to) => :frameshift(alias_or_id(id, ids_used, aliases), from, to)
     else => self
   }
 }
 
-fn known_id(id: ExonId, ids_used: Size, origins: [ExonId]) -> ExonId {
-  origins.get(Int(id) - ids_used - 1) else id
+fn alias_or_id(id: ExonId, ids_used: Size, aliases: [ExonId]) -> ExonId {
+  aliases.get(Int(id) - ids_used - 1) else id
 }

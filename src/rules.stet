@@ -149,10 +149,10 @@ pub spec fn is_created_from(gene: Gene, outline: Outline) -> Bool {
 // ## Why a draft is refused
 
 // The draft as a rejection speaks of it. The exons with the ids after `ids_used` are new, and go by
-// those in `origins`.
-pub spec fn as_known(draft: Layout, ids_used: Int, origins: [ExonId]) -> Layout {
+// their aliases.
+pub spec fn with_aliases(draft: Layout, ids_used: Int, aliases: [ExonId]) -> Layout {
   exons = draft.exons.map(exon => {
-    Exon { ..exon, id: origins.get(Int(exon.id) - ids_used - 1) else exon.id }
+    Exon { ..exon, id: aliases.get(Int(exon.id) - ids_used - 1) else exon.id }
   })
 
   Layout { ..draft, exons }
@@ -261,13 +261,13 @@ pub proof fn phases_dont_affect_lengths(one: Layout, other: Layout) {
   }
 }
 
-pub proof fn ids_dont_affect_flaws(draft: Layout, revision: Int, ids_used: Int, origins: [ExonId]) {
-  spec known = as_known(draft, ids_used, origins)
-  claim is_well_shaped(known) == is_well_shaped(draft)
-  claim coding_length(known, known.exons) == coding_length(draft, draft.exons)
+pub proof fn ids_dont_affect_flaws(draft: Layout, revision: Int, ids_used: Int, aliases: [ExonId]) {
+  spec aliased = with_aliases(draft, ids_used, aliases)
+  claim is_well_shaped(aliased) == is_well_shaped(draft)
+  claim coding_length(aliased, aliased.exons) == coding_length(draft, draft.exons)
   claim every at in 0..draft.exons.size {
-    coding_length_before(known, at) == coding_length_before(draft, at)
-      and breaks_frame(known, revision, at) == breaks_frame(draft, revision, at)
+    coding_length_before(aliased, at) == coding_length_before(draft, at)
+      and breaks_frame(aliased, revision, at) == breaks_frame(draft, revision, at)
   }
 }
 

@@ -25,9 +25,9 @@ pub fn Step.named_exons(self) -> List<ExonId> {
   }
 }
 
-// The exon that each split cuts, in the order that their higher parts get ids.
-pub fn split_ids(steps: [Step]) -> List<ExonId> {
-  claim result == edit_rules.origins(steps)
+// The alias of each split's higher part, which is the id of the exon that it's cut from.
+pub fn aliases_for(steps: [Step]) -> List<ExonId> {
+  claim result == edit_rules.aliases(steps)
 
   steps.filter_map(step => if step is :split(id, _) { id } else { none })
 }

@@ -108,9 +108,10 @@ fn Undo.going_up_to(self, stays: Exon) -> Exon? {
   if @restores(to) and @takes_back(from) { to } else { none }
 }
 
-// The ids that the exons which it brings back had, in the order that they get new ones.
-pub fn Undo.removed_ids(self) -> List<ExonId> {
-  claim result == undo_rules.origins(self)
+// The alias of each exon that it brings back, which is the id that it had. They're in the order
+// that they get new ids.
+pub fn Undo.aliases(self) -> List<ExonId> {
+  claim result == undo_rules.aliases(self)
 
   kept = ids_of(@after)
   @before.layout.exons.filter(exon => not kept.has(exon.id)).map(exon => exon.id)

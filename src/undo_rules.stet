@@ -144,20 +144,20 @@ pub spec fn is_reason(refusal: Refusal, latest: Gene, undo: Undo) -> Bool {
     else => is_obstacle(refusal, latest, undo)
       or (is_free_of_conflicts(latest, undo) and any draft: Layout {
         is_undone(draft, latest, undo)
-          and rules.is_flaw(refusal, as_known(draft, latest, undo), latest.revision + 1)
+          and rules.is_flaw(refusal, with_its_aliases(draft, latest, undo), latest.revision + 1)
       })
   }
 }
 
 // An exon that's brought back goes by the id that it had.
-pub spec fn origins(undo: Undo) -> [ExonId] {
+pub spec fn aliases(undo: Undo) -> [ExonId] {
   undo.before.layout.exons
     .filter(exon => not has_exon(undo.after.layout, exon.id))
     .map(exon => exon.id)
 }
 
-spec fn as_known(draft: Layout, latest: Gene, undo: Undo) -> Layout {
-  rules.as_known(draft, latest.layout.ids_used, origins(undo))
+spec fn with_its_aliases(draft: Layout, latest: Gene, undo: Undo) -> Layout {
+  rules.with_aliases(draft, latest.layout.ids_used, aliases(undo))
 }
 
 pub spec fn is_conflict(refusal: Refusal, latest: Gene, undo: Undo) -> Bool {
@@ -188,7 +188,7 @@ pub spec fn is_obstacle(refusal: Refusal, latest: Gene, undo: Undo) -> Bool {
 // So each exon that a rejection speaks of has the id and the ends that it has now, or had then.
 pub proof fn exons_go_by_the_ids_they_had(draft: Layout, latest: Gene, undo: Undo) {
   require is_free_of_conflicts(latest, undo), is_undone(draft, latest, undo)
-  claim every exon in as_known(draft, latest, undo).exons {
+  claim every exon in with_its_aliases(draft, latest, undo).exons {
     latest.layout.exons.has(exon)
       or any was in undo.before.layout.exons { was.id == exon.id and was.span == exon.span }
   }
@@ -196,11 +196,11 @@ pub proof fn exons_go_by_the_ids_they_had(draft: Layout, latest: Gene, undo: Und
   prove every at, was in undo.before.layout.exons {
     every exon in draft.exons {
       if is_restored_as(exon, latest, undo, at) {
-        (origins(undo).get(Int(exon.id) - latest.layout.ids_used - 1) else exon.id) == was.id
+        (aliases(undo).get(Int(exon.id) - latest.layout.ids_used - 1) else exon.id) == was.id
       }
     }
   } by {
-    origins_are_in_order(undo, at)
+    aliases_are_in_order(undo, at)
   }
 }
 
@@ -213,20 +213,20 @@ pub proof fn reasons_name_given_ids(refusal: Refusal, latest: Gene, undo: Undo, 
   prove every draft: Layout {
     if is_free_of_conflicts(latest, undo)
         and is_undone(draft, latest, undo)
-        and rules.is_flaw(refusal, as_known(draft, latest, undo), latest.revision + 1) {
+        and rules.is_flaw(refusal, with_its_aliases(draft, latest, undo), latest.revision + 1) {
       has_exon(latest.layout, id) or has_exon(undo.before.layout, id)
     }
   } by {
     exons_go_by_the_ids_they_had(draft, latest, undo)
-    prove has_exon(as_known(draft, latest, undo), id)
+    prove has_exon(with_its_aliases(draft, latest, undo), id)
   }
 }
 
-proof fn origins_are_in_order(undo: Undo, at: Int) {
+proof fn aliases_are_in_order(undo: Undo, at: Int) {
   require 0 <= at < undo.before.layout.exons.size
 
   spec was = undo.before.layout.exons[at]
-  claim has_exon(undo.after.layout, was.id) or origins(undo).get(removed_among(undo, at)) == was.id
+  claim has_exon(undo.after.layout, was.id) or aliases(undo).get(removed_among(undo, at)) == was.id
 
   earlier = undo.before.layout.exons
   later = undo.after.layout
@@ -244,7 +244,7 @@ pub proof fn undoing_up_to_the_latest_breaks_no_rule(undo: Undo, refusal: Refusa
   prove not is_obstacle(refusal, undo.after, undo)
   prove every draft: Layout {
     if is_undone(draft, undo.after, undo) {
-      not rules.is_flaw(refusal, as_known(draft, undo.after, undo), undo.after.revision + 1)
+      not rules.is_flaw(refusal, with_its_aliases(draft, undo.after, undo), undo.after.revision + 1)
     }
   } by {
     earlier_model_can_be_saved(undo, draft)
@@ -252,7 +252,7 @@ pub proof fn undoing_up_to_the_latest_breaks_no_rule(undo: Undo, refusal: Refusa
       draft,
       undo.after.revision + 1,
       undo.after.layout.ids_used,
-      origins(undo),
+      aliases(undo),
     )
   }
 }
