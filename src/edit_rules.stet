@@ -166,7 +166,7 @@ pub spec fn names_only_present_exons(layout: Layout, steps: [Step]) -> Bool {
 
 pub spec fn spares_untouched_exons(before: Layout, steps: [Step], after: Layout) -> Bool {
   every exon in before.exons {
-    is_touched(exon, steps, before) or is_kept(exon, before, after)
+    is_touched(exon, steps, before) or is_unchanged(exon, before, after)
   }
 }
 
@@ -179,7 +179,7 @@ pub spec fn spares_start_and_stop(before: Layout, steps: [Step], after: Layout) 
 // Whatever counts as touching, nobody undoes work that they haven't seen.
 spec fn spares_unseen_work(before: Layout, base: Revision, after: Layout) -> Bool {
   (before.span_edited_at <= base or rules.has_same_span(before, after))
-    and every exon in before.exons { exon.edited_at <= base or is_kept(exon, before, after) }
+    and every exon in before.exons { exon.edited_at <= base or is_unchanged(exon, before, after) }
 }
 
 // Whatever it touches or creates is marked, so that it counts against later stale edits.
@@ -199,7 +199,7 @@ pub spec fn bears_mark(layout: Layout, revision: Int) -> Bool {
 }
 
 // The exon is still there, with the same id, ends, phase and mark, and as many coding bases.
-pub spec fn is_kept(exon: Exon, before: Layout, after: Layout) -> Bool {
+pub spec fn is_unchanged(exon: Exon, before: Layout, after: Layout) -> Bool {
   after.exons.has(exon)
     and rules.bases_between(exon.span, after.start, after.stop)
       == rules.bases_between(exon.span, before.start, before.stop)

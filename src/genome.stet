@@ -10,7 +10,7 @@ import ./refusal { Refusal }
 import ./rules
 import ./steps { Steps }
 
-const max_listed = 500
+const genes_per_page = 500
 const no_past = Past.new()
 
 pub type Genome {
@@ -127,7 +127,7 @@ fn Genome.find(self, query: Query) -> Found {
     :history(name, after) => :history(@past_of(name).entries(@latest(name), after))
     :list(chromosome, skip) => {
       names = @names_by_chromosome.get(chromosome) else return :revisions([])
-      page = names[min(skip, names.size)..].first_items(max_listed)
+      page = names[min(skip, names.size)..].first_items(genes_per_page)
       :revisions(page.map(name => (name, @genes[name].revision)))
     }
   }

@@ -137,7 +137,7 @@ pub spec fn is_answer(found: Found, genome: Genome, query: Query) -> Bool {
 }
 
 spec fn is_model_at(found: Found, name: Name, models: [Gene], revision: Revision) -> Bool {
-  if past_rules.is_kept(models, revision) {
+  if past_rules.has_revision(models, revision) {
     found == :model(Model { name, gene: past_rules.model_at(models, revision) })
   } else {
     found is :refused(refusal) and past_rules.is_reason(refusal, models, revision)
@@ -145,7 +145,7 @@ spec fn is_model_at(found: Found, name: Name, models: [Gene], revision: Revision
 }
 
 spec fn is_history_after(found: Found, models: [Gene], revision: Revision) -> Bool {
-  if past_rules.is_kept(models, revision) {
+  if past_rules.has_revision(models, revision) {
     found is :history(page) and past_rules.is_page(page, models, revision)
   } else {
     found is :refused(refusal) and past_rules.is_reason(refusal, models, revision)

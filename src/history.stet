@@ -2,7 +2,7 @@
 // saved, and no model is rebuilt.
 part of past
 
-const max_listed = 100
+const revisions_per_page = 100
 
 // A revision's exons are those that it touched, created or removed.
 pub data Entry { revision: Int, exons: List<ExonId> }
@@ -12,7 +12,7 @@ pub fn Past.entries(self, latest: Gene, after: Revision?) -> List<Entry> {
   claim every models: List<Gene> {
     if @keeps(models, latest) {
       from = after else models[0].revision
-      succeeds == past_rules.is_kept(models, from)
+      succeeds == past_rules.has_revision(models, from)
         and (if succeeds { past_rules.is_page(result, models, from) })
         and (if fails refusal { past_rules.is_reason(refusal, models, from) })
     }
@@ -20,7 +20,7 @@ pub fn Past.entries(self, latest: Gene, after: Revision?) -> List<Entry> {
 
   skip = if after is some(revision) { @count_at(latest, revision) } else { 0 }
   var page = List<Entry>()
-  for at in skip..min(skip + max_listed, @changes.size) {
+  for at in skip..min(skip + revisions_per_page, @changes.size) {
     invariant page.size == at - skip
     invariant every models: List<Gene> {
       if @keeps(models, latest) {

@@ -16,7 +16,9 @@ import ./genome { Engine, Genome }
 import ./hub
 
 const save_timeout = 3m
-const saved = "saved"
+
+// The code of the failure by which `save_and_stop` stops the engine once its save has worked.
+const stopped_after_saving = "saved"
 
 // Serves gene models to curators' clients.
 data Options is cli.Cli {
@@ -42,7 +44,7 @@ fn main() {
         save_and_stop()
       },
     ) catch e {
-      if e.code != saved { fail e }
+      if e.code != stopped_after_saving { fail e }
     }
   }
 }
@@ -52,7 +54,8 @@ fn main() {
 // either way, which stops the engine without a second save.
 fn save_and_stop() {
   match tasks.within(save_timeout, () => state_machine.snapshot_now(Engine)) {
-    :whole(true) | :cut_short(true) => fail error.with_code(error.stopped("it was told to"), saved)
+    :whole(true) | :cut_short(true) =>
+      fail error.with_code(error.stopped("it was told to"), stopped_after_saving)
     :whole(false) => fail not_saved("with this memory and disk")
     :cut_short(false) => fail not_saved("within {save_timeout}")
   }

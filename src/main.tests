@@ -334,9 +334,9 @@ test "a client that has fallen behind still hears of every edit, in order" with 
 test "a client that takes nothing for 60 s is disconnected" with scenarios {
   with_server(() => {
     stall_bo()
-    (pause, is_kept) = each((50s, true), (60s, false))
+    (pause, stays_connected) = each((50s, true), (60s, false))
     wait(pause)
-    expect (catch_up_bo().last() == "OK 0") == is_kept
+    expect (catch_up_bo().last() == "OK 0") == stays_connected
   })
 }
 

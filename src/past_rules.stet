@@ -6,12 +6,12 @@ import ./past { Entry }
 import ./refusal { Refusal }
 import ./undo { Undo }
 
-pub spec fn is_kept(models: [Gene], revision: Int) -> Bool {
+pub spec fn has_revision(models: [Gene], revision: Int) -> Bool {
   models.size > 0 and 0 <= revision - models[0].revision < models.size
 }
 
 pub spec fn model_at(models: [Gene], revision: Int) -> Gene {
-  require is_kept(models, revision)
+  require has_revision(models, revision)
 
   models[revision - models[0].revision]
 }
@@ -28,7 +28,7 @@ pub spec fn is_reason(refusal: Refusal, models: [Gene], revision: Int) -> Bool {
 // ## HISTORY
 
 pub spec fn is_page(page: [Entry], models: [Gene], after: Int) -> Bool {
-  require is_kept(models, after)
+  require has_revision(models, after)
 
   skip = after - models[0].revision
   page.size == min(models.size - 1 - skip, 100)
@@ -53,7 +53,7 @@ pub spec fn is_exon_of(id: ExonId, before: Gene, after: Gene) -> Bool {
 // ## UNDO
 
 pub spec fn can_be_undone(models: [Gene], range: Revisions) -> Bool {
-  is_kept(models, range.first - 1) and is_kept(models, range.last)
+  has_revision(models, range.first - 1) and has_revision(models, range.last)
 }
 
 pub spec fn undo_of(models: [Gene], range: Revisions) -> Undo {

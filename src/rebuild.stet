@@ -21,7 +21,7 @@ pub fn Past.undo_of(self, latest: Gene, range: Revisions) -> Undo {
 pub fn Past.gene_at(self, latest: Gene, revision: Revision) -> Gene {
   claim every models: List<Gene> {
     if @keeps(models, latest) {
-      succeeds == past_rules.is_kept(models, revision)
+      succeeds == past_rules.has_revision(models, revision)
         and (if succeeds { result == past_rules.model_at(models, revision) })
         and (if fails refusal { past_rules.is_reason(refusal, models, revision) })
     }

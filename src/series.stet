@@ -165,7 +165,7 @@ pub proof fn ids_are_never_reused(edits: [Accepted], earlier: Int, later: Int, i
 pub proof fn other_work_is_kept(edits: [Accepted], at: Int, exon: Exon) {
   require is_series(edits), 0 <= at < edits.size, edits[at].before.layout.exons.has(exon)
   require not has_among_its_exons(edits[at], exon.id) or exon.edited_at > base_of(edits[at])
-  claim edit_rules.is_kept(exon, edits[at].before.layout, edits[at].after.layout)
+  claim edit_rules.is_unchanged(exon, edits[at].before.layout, edits[at].after.layout)
 
   models_descend(edits, edits.size)
   prove is_sound(edits[at]) and descends(edits[at].before, edits[at].after)
