@@ -218,7 +218,7 @@ pub spec fn is_reason(refusal: Refusal, gene: Gene, base: Revision, steps: [Step
     }
     :span_conflict(revision) =>
       revision > base and revision == layout.span_edited_at and sets_span(steps)
-    :merged_away(id) => Int(id) <= layout.ids_used
+    :gone(id) => Int(id) <= layout.ids_used
       and not rules.has_exon(layout, id)
       and any step in steps { names(step, id) }
     :merged_by_own_step(id) if not rules.has_exon(layout, id) => false

@@ -165,14 +165,13 @@ fn finish(edit draft: Layout, revision: Revision) {
 fn Gene.check_ids(self, steps: Steps) {
   claim succeeds == edit_rules.names_only_present_exons(@layout, steps)
   claim if fails refusal {
-    (refusal is :no_exon(_) | :merged_away(_))
-      and edit_rules.is_reason(refusal, self, @revision, steps)
+    (refusal is :no_exon(_) | :gone(_)) and edit_rules.is_reason(refusal, self, @revision, steps)
   }
 
   for step in steps {
     for id in step.named_exons() {
       if Int(id) > @layout.ids_used { fail Refusal.no_exon(id) }
-      if not @layout.exons.any(exon => exon.id == id) { fail Refusal.merged_away(id) }
+      if not @layout.exons.any(exon => exon.id == id) { fail Refusal.gone(id) }
     }
   }
 }

@@ -11,7 +11,7 @@ pub type Refusal =
   | no_history                             // That revision wasn't kept, or can't be rebuilt.
   | conflict(ExonId, edited_at: Revision)  // The exon was edited after the edit's base.
   | span_conflict(edited_at: Revision)     // So was the gene's span.
-  | merged_away(ExonId)                    // An accepted edit merged it into another, or undid it.
+  | gone(ExonId)                           // An edit merged it away, or an undo removed it.
   | merged_by_own_step(ExonId)             // It's in the model, but an earlier step merges it away.
   | intron_not_inside(ExonId)              // A split has to leave some of the exon on each side.
   | not_neighbors(ExonId, ExonId)

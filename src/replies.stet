@@ -45,7 +45,7 @@ fn refusal_text(refusal: Refusal) -> Text {
     :no_history => "no-history"
     :conflict(exon, revision) => "conflict exon {exon} was edited in revision {revision}"
     :span_conflict(revision) => "conflict the span was edited in revision {revision}"
-    :merged_away(exon) => "conflict exon {exon} has been merged into another"
+    :gone(exon) => "conflict exon {exon} has been merged into another"
     :merged_by_own_step(exon) => "merge exon {exon} is merged into another by an earlier step"
     :intron_not_inside(exon) => "split exon {exon} doesn't extend past both ends of the intron"
     :not_neighbors(first, second) => "merge exon {second} isn't the next one after exon {first}"

@@ -226,7 +226,7 @@ spec fn ends_mid_codon(draft: Layout, exon: Exon) -> Bool {
 // Whether the refusal has this id in it.
 pub spec fn mentions(refusal: Refusal, id: ExonId) -> Bool {
   match refusal {
-    :no_exon(exon) | :merged_away(exon) | :merged_by_own_step(exon) => id == exon
+    :no_exon(exon) | :gone(exon) | :merged_by_own_step(exon) => id == exon
     :intron_not_inside(exon) | :outside(exon) | :conflict(exon, _) => id == exon
     :frameshift(exon, _, _) | :partial_codon(exon, _) => id == exon
     :not_neighbors(first, second) | :overlap(first, second) => id == first or id == second

@@ -33,7 +33,7 @@ pub fn Undo.check_conflicts(self, latest: Gene) {
   for exon in @after.layout.exons {
     if latest.has(exon) or not @takes_back(exon) { continue }
     now = latest.layout.exons.first_where(other => other.id == exon.id)
-      else fail Refusal.merged_away(exon.id)
+      else fail Refusal.gone(exon.id)
 
     fail Refusal.conflict(now.id, now.edited_at)
   }

@@ -140,7 +140,7 @@ pub spec fn is_outcome(latest: Gene, undo: Undo, after: Gene) -> Bool {
 // What the refusal says is true. An undo that has several faults may be refused for any of them.
 pub spec fn is_reason(refusal: Refusal, latest: Gene, undo: Undo) -> Bool {
   match refusal {
-    :conflict(_, _) | :span_conflict(_) | :merged_away(_) => is_conflict(refusal, latest, undo)
+    :conflict(_, _) | :span_conflict(_) | :gone(_) => is_conflict(refusal, latest, undo)
     else => is_obstacle(refusal, latest, undo)
       or (is_free_of_conflicts(latest, undo) and any draft: Layout {
         is_undone(draft, latest, undo)
@@ -167,7 +167,7 @@ pub spec fn is_conflict(refusal: Refusal, latest: Gene, undo: Undo) -> Bool {
 
   any exon in undo.after.layout.exons {
     is_taken_back(undo, exon) and match refusal {
-      :merged_away(id) => id == exon.id and not has_exon(latest.layout, id)
+      :gone(id) => id == exon.id and not has_exon(latest.layout, id)
       :conflict(id, revision) => id == exon.id and any now in latest.layout.exons {
         now.id == id and now != exon and now.edited_at == revision
       }
