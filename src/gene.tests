@@ -1,5 +1,5 @@
 import ./genome { Genome }
-import ./helpers { ask, genome_after, utr_requests }
+import ./helpers { ask, ask_briefly, genome_after, utr_requests }
 import ./reference { Proposal, Reference, verdict_of }
 
 // On either strand, exons 2 to 4 have 50, 100 and 60 coding bases, and 1 and 5 have none.
@@ -12,17 +12,8 @@ fn genome_on(sign: Str) -> Genome {
   genome
 }
 
-// Returns the new revision, start, stop and exons, or else the refusal, which must change nothing.
 fn revise(edit genome: Genome, base: Int, steps: Str) -> Text {
-  before = genome
-  reply = ask(edit genome, "EDIT abc {base} {steps}")
-  if reply.starts_with("ERR") {
-    if genome != before { panic("a refused edit changed the genome") }
-    return reply
-  }
-
-  words = reply.words().list()
-  "r{words[2]} {words[6..].join(" ")}"
+  ask_briefly(edit genome, "EDIT abc {base} {steps}")
 }
 
 fn revise_new(sign: Str, steps: Str) -> Text {

@@ -1,15 +1,15 @@
-import ./helpers { ask }
+import ./helpers { SavedGenome, ask }
 
-fn create(edit genome: Genome, name: Str, chromosome: Str) -> Text {
+fn create_named(edit genome: Genome, name: Str, chromosome: Str) -> Text {
   ask(edit genome, "CREATE {name} {chromosome} + 1-100 1 3 1-50")
 }
 
 test "a listing has one chromosome's genes, oldest first, with their latest revisions" {
   var genome = Genome.new()
-  _ = create(edit genome, "xyz", "chr1")
-  _ = create(edit genome, "other", "chr2")
-  _ = create(edit genome, "abc", "chr1")
-  expect create(edit genome, "other", "chr1") == "ERR exists"
+  _ = create_named(edit genome, "xyz", "chr1")
+  _ = create_named(edit genome, "other", "chr2")
+  _ = create_named(edit genome, "abc", "chr1")
+  expect create_named(edit genome, "other", "chr1") == "ERR exists"
   _ = ask(edit genome, "EDIT abc 1 stop 6")
 
   expect ask(edit genome, "LIST chr1") == "OK 2 xyz 1 abc 2"
@@ -19,7 +19,7 @@ test "a listing has one chromosome's genes, oldest first, with their latest revi
 
 test "a long listing comes in pages" {
   var genome = Genome.new()
-  for number in 1..=502 { _ = create(edit genome, "g{number}", "chr1") }
+  for number in 1..=502 { _ = create_named(edit genome, "g{number}", "chr1") }
 
   first_page = ask(edit genome, "LIST chr1")
   expect first_page.starts_with("OK 500 g1 1 g2 1 ") and first_page.ends_with(" g500 1")
@@ -28,24 +28,21 @@ test "a long listing comes in pages" {
   expect ask(edit genome, "LIST chr1 -1") == "ERR syntax"
 }
 
-// A Genome's fields without its claim.
-data Unchecked is Bytes { genes: Map<Name, Gene>, names_by_chromosome: Map<Name, List<Name>> }
-
 test "a saved genome isn't loaded if a listing has a gene that isn't on its chromosome" {
   var genome = Genome.new()
-  _ = create(edit genome, "abc", "chr1")
-  _ = create(edit genome, "other", "chr2")
+  _ = create_named(edit genome, "abc", "chr1")
+  _ = create_named(edit genome, "other", "chr2")
   expect bytes.try_decode<Genome>(bytes.encode(genome)) == genome
 
-  var saved = Unchecked { genes: genome.genes, names_by_chromosome: genome.names_by_chromosome }
-  expect bytes.try_decode<Genome>(bytes.encode(saved)) == genome
+  var saved = SavedGenome.of(genome)
+  expect saved.load() == genome
 
   saved.names_by_chromosome["chr1"].push(each("missing", "other"))
-  expect bytes.try_decode<Genome>(bytes.encode(saved)) is none
+  expect saved.load() is none
 }
 
 test "a name is 1 to 64 visible ASCII characters" {
   var genome = Genome.new()
-  expect create(edit genome, "n".repeat(64), "HLA-A*01:01").starts_with("OK ")
-  expect create(edit genome, each("n".repeat(65), "gène", "a\u{1b}b"), "chr1") == "ERR syntax"
+  expect create_named(edit genome, "n".repeat(64), "HLA-A*01:01").starts_with("OK ")
+  expect create_named(edit genome, each("n".repeat(65), "gène", "a\u{1b}b"), "chr1") == "ERR syntax"
 }

@@ -1,6 +1,6 @@
 import ./helpers { abc_requests, ask, genome_after }
 
-test ask_abc {
+test read_abc {
   "HISTORY abc"   => "OK 2 2:2,4 3:3"
   "HISTORY abc 1" => "OK 2 2:2,4 3:3"
   "HISTORY abc 2" => "OK 1 3:3"

@@ -7,7 +7,7 @@ import server/scenarios {
   checkpoint, close, kill, power_loss, send_sigterm, set_disk_fault, start, start_build,
   start_command, wait, write_bytes, write_bytes_until,
 }
-import ./helpers { utr_requests }
+import ./helpers { abc_requests, create_big, utr_requests }
 import ./reference { Proposal, Reference, verdict_of }
 
 fn with_server(scenario: fn()) {
@@ -21,7 +21,7 @@ fn send(connection: Str, text: Str) -> Text {
 
 fn receive(connection: Str) -> Text { send(connection, "") }
 
-const create_abc = "CREATE abc chr1 + 1-1000 151 560 101-200 301-400 501-600\n"
+const create_abc = "{abc_requests[0]}\n"
 const new_abc = "OK abc 1 chr1 + 1-1000 151 560 1:101-200:0 2:301-400:2 3:501-600:0\n"
 
 test "a model is shared, and is still there after a restart" with scenarios {
@@ -247,15 +247,8 @@ test "many requests at once are all answered, in order" with scenarios {
 
 test "a client that isn't reading holds up only its own requests, and loses none" with scenarios {
   with_server(() => {
-    exons = List.filled_by(1000, at => "{at + 1}-{at + 1}").join(" ")
-
-    // The slow disk lets bo stop reading before its first reply. Its replies come to more than the
-    // server would keep for one client.
-    set_disk_fault(:slow(2s))
-    requests = "CREATE big chr1 + 1-1000 1 3 {exons}\n" + "GET big\n".repeat(200) + create_abc
-    expect send("bo", requests) == ""
-    set_disk_fault(:ok)
-    wait(5s)
+    // Its replies come to more than the server would keep for one client.
+    stall_bo("{create_big()}\n" + "GET big\n".repeat(200) + create_abc)
     expect send("ann", "GET abc\n") == "ERR no-gene\n"
 
     model = send("ann", "GET big\n")
@@ -266,16 +259,12 @@ test "a client that isn't reading holds up only its own requests, and loses none
 
 test "a client can ask for many long histories at once, and isn't disconnected" with scenarios {
   with_server(() => {
-    exons = List.filled_by(1000, at => "{3 * at + 1}-{3 * at + 3}").join(" ")
-    _ = send("ann", "CREATE big chr1 + 1-3000 1 3000 {exons}\n")
+    _ = send("ann", "{create_big(size: 3, stop: 3000)}\n")
     _ = send_many("ann", 100, at => "EDIT big {at + 1} stop 3; stop 3000")
 
     ids = List.filled_by(1000, at => "{at + 1}").join(",")
     history = "OK 100 {List.filled_by(100, at => "{at + 2}:{ids}").join(" ")}\n"
-    set_disk_fault(:slow(2s))  // so that bo stops reading before its first reply
-    expect send("bo", create_abc + "HISTORY big\n".repeat(8) + "GET abc\n") == ""
-    set_disk_fault(:ok)
-    wait(5s)
+    stall_bo(create_abc + "HISTORY big\n".repeat(8) + "GET abc\n")
 
     expected = new_abc + history.repeat(8) + new_abc
     reply = write_bytes_until("bo", "", 30s, so_far => so_far.bytes().size >= expected.size)
@@ -286,32 +275,29 @@ test "a client can ask for many long histories at once, and isn't disconnected" 
 test "a history of over a megabyte holds up its client's next request" with scenarios {
   set_time_limit(120s)
   with_server(() => {
-    exons = List.filled_by(1000, at => "{3 * at + 1}-{3 * at + 3}").join(" ")
     merges = List.filled_by(999, at => "merge 1 {at + 2}").join(";")
-    _ = send("ann", "CREATE big chr1 + 1-3000 1 3 {exons}\nEDIT big 1 {merges}\n")
+    _ = send("ann", "{create_big(size: 3)}\nEDIT big 1 {merges}\n")
     _ = send_many("ann", 110, at => "UNDO big 2-{at + 2}")
 
-    set_disk_fault(:slow(2s))
-    expect send("bo", create_abc + "HISTORY big 11\n".repeat(2) + "GET abc\n") == ""
-    set_disk_fault(:ok)
-    wait(5s)
+    stall_bo(create_abc + "HISTORY big 11\n".repeat(2) + "GET abc\n")
     expect catch_up_bo().count(line => line.size > 1_150_000) == 2
   })
 }
 
 // ## Clients that fall behind
 
-// Has bo ask for far more than its socket holds, and read none of it.
-fn stall_bo() {
-  exons = List.filled_by(1000, at => "{at + 1}-{at + 1}").join(" ")
+// Has bo send these requests, and read none of the replies. The first has to be one that's saved,
+// so that the slow disk lets bo stop reading before any comes.
+fn stall_bo(requests: Str) {
   set_disk_fault(:slow(2s))
-  if send("bo", "CREATE big chr1 + 1-1000 1 3 {exons}\n" + "GET big\n".repeat(40)) != "" {
-    panic("bo was answered before it stopped reading")
-  }
+  if send("bo", requests) != "" { panic("bo was answered before it stopped reading") }
 
   set_disk_fault(:ok)
   wait(5s)
 }
+
+// Their replies are far more than a socket holds.
+const big_requests = "{create_big()}\n" + "GET big\n".repeat(40)
 
 // Returns the lines that were waiting for bo, up to the reply to one more request.
 fn catch_up_bo() -> List<Text> {
@@ -321,7 +307,7 @@ fn catch_up_bo() -> List<Text> {
 
 test "a client that has fallen behind still hears of every edit, in order" with scenarios {
   with_server(() => {
-    stall_bo()
+    stall_bo(big_requests)
     _ = send("ann", create_abc)
     _ = send_many("ann", 40, at => "EDIT abc {at + 1} move 3 501-{600 + at}")
 
@@ -333,7 +319,7 @@ test "a client that has fallen behind still hears of every edit, in order" with 
 
 test "a client that takes nothing for 60 s is disconnected" with scenarios {
   with_server(() => {
-    stall_bo()
+    stall_bo(big_requests)
     (pause, stays_connected) = each((50s, true), (60s, false))
     wait(pause)
     expect (catch_up_bo().last() == "OK 0") == stays_connected
@@ -342,7 +328,7 @@ test "a client that takes nothing for 60 s is disconnected" with scenarios {
 
 test "a shutdown gives a client that isn't reading 3 s" with scenarios {
   with_server(() => {
-    stall_bo()
+    stall_bo(big_requests)
     since = checkpoint()
     began = Clock.now()
     send_sigterm()
@@ -400,8 +386,7 @@ test "a client that keeps reading gets every reply before the end, whatever it g
   pause: PauseInSeconds,
 ) with scenarios {
   with_server(() => {
-    exons = List.filled_by(1000, at => "{at + 1}-{at + 1}").join(" ")
-    model = send("ann", "CREATE big chr1 + 1-1000 1 3 {exons}\n")
+    model = send("ann", "{create_big()}\n")
     edit_line = "EDIT big 1 stop 6\n"
     (line, more, last_reply) = match last_line {
       :typo => ("GTE big\n", edit_line, "ERR syntax\n")
@@ -442,8 +427,7 @@ fn time_until_reset(socket: net.Conn) -> Duration {
 test "a client that never closes is given a minute after its last reply, and no more"
     with scenarios {
   with_server(() => {
-    exons = List.filled_by(1000, at => "{at + 1}-{at + 1}").join(" ")
-    model = send("ann", "CREATE big chr1 + 1-1000 1 3 {exons}\n")
+    model = send("ann", "{create_big()}\n")
     count = each(0, 8)  // Eight replies are more than its socket holds.
     socket = net.connect("127.0.0.1", 8090)
     socket.add("GET big\n".repeat(count) + "typo\n")

@@ -2,9 +2,9 @@
 import codec
 import ./gene { Name }
 import ./genome { Genome }
-import ./helpers { abc_requests, ask, genome_after }
+import ./helpers { SavedGenome, abc_requests, ask, genome_after }
 
-fn ask_abc(line: Str) -> Text {
+fn read_abc(line: Str) -> Text {
   var genome = genome_after(abc_requests)
   reply = ask(edit genome, line)
   if genome != genome_after(abc_requests) { panic("a read changed the genome") }
@@ -13,19 +13,12 @@ fn ask_abc(line: Str) -> Text {
 
 // ## Histories that have been altered
 
-// A Genome's fields, which this module can reach.
-data SavedGenome is Bytes {
-  genes: Map<Name, Gene>,
-  names_by_chromosome: Map<Name, List<Name>>,
-  pasts: Map<Name, Past>,
-}
-
 // Saves the genome, alters the history of the gene `name` and loads it again.
 fn altered(genome: Genome, name: Name, alter: fn(edit Past)) -> Genome {
-  var saved = bytes.try_decode<SavedGenome>(bytes.encode(genome)) else panic("it didn't load")
+  var saved = SavedGenome.of(genome)
   edit past = saved.pasts.get(name) else panic("it has no history")
   alter(edit past)
-  bytes.try_decode<Genome>(bytes.encode(saved)) else panic("it didn't load")
+  saved.load() else panic("it didn't load")
 }
 
 type ChangeIndex = Int where 0 <= it <= 3
@@ -90,7 +83,7 @@ const old_genome =
 
 test "an old gene's history starts at the revision that it had" {
   var genome = load(old_genome)
-  third = ask_abc("GET abc")
+  third = read_abc("GET abc")
   expect ask(edit genome, "GET abc") == third and ask(edit genome, "GET abc 3") == third
   expect ask(edit genome, "HISTORY abc") == "OK 0"
   expect ask(edit genome, "GET abc 2") == "ERR no-history"

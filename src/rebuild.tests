@@ -1,7 +1,7 @@
 import ./genome { Genome }
 import ./helpers { abc_requests, ask, genome_after }
 
-test ask_abc {
+test read_abc {
   "GET abc 1"   => "OK abc 1 chr1 + 1-1000 151 560 1:101-200:0 2:301-400:2 3:501-600:0"
   "GET abc 2"   => "OK abc 2 chr1 + 1-1000 151 560 1:101-200:0 2:301-310:2 4:341-400:0 3:501-600:0"
   "GET abc 3"   => "OK abc 3 chr1 + 1-1000 151 620 1:101-200:0 2:301-310:2 4:341-400:0 3:501-650:0"

@@ -1,41 +1,29 @@
 import sim
 import ./genome { Genome }
-import ./helpers { abc_requests, ask, genome_after, utr_requests }
+import ./helpers { abc_requests, ask, ask_briefly, create_big, genome_after, utr_requests }
 import ./reference { Proposal, Reference, verdict_of }
-
-// Returns the new revision, start, stop and exons, or else the refusal, which must change nothing.
-fn revise(edit genome: Genome, line: Str) -> Text {
-  before = genome
-  reply = ask(edit genome, line)
-  if reply.starts_with("ERR") {
-    if genome != before { panic("a refused request changed the genome") }
-    return reply
-  }
-
-  words = reply.words().list()
-  "r{words[2]} {words[6..].join(" ")}"
-}
 
 test "an undo keeps later work on other exons, and counts as an edit" {
   var genome = genome_after(abc_requests)
   expect ask(edit genome, "UNDO abc 2")
     == "OK abc 4 chr1 + 1-1000 151 620 1:101-200:0 2:301-400:2 3:501-650:0"
-  expect revise(edit genome, "UNDO abc 2") == "ERR conflict exon 2 was edited in revision 4"
-  expect revise(edit genome, "EDIT abc 3 move 2 304-400")
+  expect ask_briefly(edit genome, "UNDO abc 2") == "ERR conflict exon 2 was edited in revision 4"
+  expect ask_briefly(edit genome, "EDIT abc 3 move 2 304-400")
     == "ERR conflict exon 2 was edited in revision 4"
-  expect revise(edit genome, "EDIT abc 4 move 4 341-400")
+  expect ask_briefly(edit genome, "EDIT abc 4 move 4 341-400")
     == "ERR conflict exon 4 has been merged into another"
-  expect revise(edit genome, "EDIT abc 1 move 1 91-200").starts_with("r5 ")
+  expect ask_briefly(edit genome, "EDIT abc 1 move 1 91-200").starts_with("r5 ")
 }
 
 test "an exon that was removed comes back under a new id, and an undo can be undone" {
   var genome = genome_after(abc_requests + ["UNDO abc 2", "EDIT abc 4 merge 1 2; move 1 101-399"])
-  expect revise(edit genome, "UNDO abc 5") == "r6 151 620 1:101-200:0 5:301-400:2 3:501-650:0"
+  expect ask_briefly(edit genome, "UNDO abc 5") == "r6 151 620 1:101-200:0 5:301-400:2 3:501-650:0"
   expect ask(edit genome, "HISTORY abc 3") == "OK 3 4:2,4 5:1,2 6:1,5"
 
-  expect revise(edit genome, "UNDO abc 2-5") == "ERR conflict exon 1 was edited in revision 6"
-  expect revise(edit genome, "UNDO abc 2-6") == "r7 151 560 1:101-200:0 6:301-400:2 3:501-600:0"
-  expect revise(edit genome, "UNDO abc 7") == "r8 151 620 1:101-200:0 7:301-400:2 3:501-650:0"
+  expect ask_briefly(edit genome, "UNDO abc 2-5") == "ERR conflict exon 1 was edited in revision 6"
+  expect ask_briefly(edit genome, "UNDO abc 2-6")
+    == "r7 151 560 1:101-200:0 6:301-400:2 3:501-600:0"
+  expect ask_briefly(edit genome, "UNDO abc 7") == "r8 151 620 1:101-200:0 7:301-400:2 3:501-650:0"
   expect ask(edit genome, "HISTORY abc 6") == "OK 2 7:1,3,5,6 8:1,3,6,7"
 }
 
@@ -51,13 +39,14 @@ const create_rev = "CREATE rev chr1 - 1-1000 560 151 101-200 301-400 501-600"
 test "new ids are given from the lowest position up, on the reverse strand too" {
   var genome =
     genome_after([create_rev, "EDIT rev 1 merge 2 3; merge 1 2; move 1 101-600; stop 153"])
-  expect revise(edit genome, "UNDO rev 2") == "r3 560 151 1:101-200:1 4:301-400:0 5:501-600:0"
+  expect ask_briefly(edit genome, "UNDO rev 2") == "r3 560 151 1:101-200:1 4:301-400:0 5:501-600:0"
 }
 
 test "an exon can't go back onto one that stays" {
   var genome = genome_after([create_rev, "EDIT rev 1 move 2 361-400", "EDIT rev 2 move 1 101-320"])
-  expect revise(edit genome, "UNDO rev 2") == "ERR overlap exon 2 doesn't begin after exon 1 ends"
-  expect revise(edit genome, "UNDO rev 3").starts_with("r4 ")
+  expect ask_briefly(edit genome, "UNDO rev 2")
+    == "ERR overlap exon 2 doesn't begin after exon 1 ends"
+  expect ask_briefly(edit genome, "UNDO rev 3").starts_with("r4 ")
   expect ask(edit genome, "UNDO rev 2")
     == "OK rev 5 chr1 - 1-1000 560 151 1:101-200:1 2:301-400:0 3:501-600:0"
 }
@@ -66,11 +55,11 @@ test "an exon can't go back onto one that stays" {
 fn undo_first(edits: Str) -> Text {
   var genome = genome_after(["CREATE g chr1 + 1-1000 1 9 1-30 101-200 301-400 501-600"])
   for done, steps in edits.split('/').list() {
-    reply = revise(edit genome, "EDIT g {done + 1} {steps}")
+    reply = ask_briefly(edit genome, "EDIT g {done + 1} {steps}")
     if reply.starts_with("ERR") { panic("{steps} got {reply}") }
   }
 
-  revise(edit genome, "UNDO g 2")
+  ask_briefly(edit genome, "UNDO g 2")
 }
 
 // Nor can it go past one, even if it had been removed, or the other is new.
@@ -93,27 +82,24 @@ test undo_first {
 
 test "an undo moves back only the end of the coding region that its revisions moved" {
   var genome = genome_after(abc_requests + ["EDIT abc 3 start 154"])
-  expect revise(edit genome, "UNDO abc 3")
+  expect ask_briefly(edit genome, "UNDO abc 3")
     == "r5 154 560 1:101-200:0 2:301-310:2 4:341-400:0 3:501-600:0"
-  expect revise(edit genome, "EDIT abc 4 stop 563")
+  expect ask_briefly(edit genome, "EDIT abc 4 stop 563")
     == "ERR conflict exon 3 was edited in revision 5"
 }
 
 test "the exons of an undo get their phases back" {
   var genome = genome_after([create_rev, "EDIT rev 1 move 3 500-600; move 2 302-400"])
-  expect revise(edit genome, "GET rev") == "r2 560 151 1:101-200:1 2:302-400:1 3:500-600:0"
-  expect revise(edit genome, "UNDO rev 2") == "r3 560 151 1:101-200:1 2:301-400:0 3:501-600:0"
+  expect ask_briefly(edit genome, "GET rev") == "r2 560 151 1:101-200:1 2:302-400:1 3:500-600:0"
+  expect ask_briefly(edit genome, "UNDO rev 2") == "r3 560 151 1:101-200:1 2:301-400:0 3:501-600:0"
 }
 
 test "an undo can't take a gene past 1,000 exons" {
-  exons = List.filled_by(1000, at => "{10 * at + 1}-{10 * at + 9}").join(" ")
-  var genome = genome_after([
-    "CREATE big chr1 + 1-10000 1 3 {exons}",
-    "EDIT big 1 merge 2 3",
-    "EDIT big 2 split 5 44-45",
-  ])
-  expect revise(edit genome, "UNDO big 2") == "ERR too-many-exons"
-  expect revise(edit genome, "UNDO big 2-3").starts_with("r4 1 3 1:1-9:0 2:11-19:0 1002:21-29:0 4:")
+  var genome =
+    genome_after([create_big(size: 9, gap: 1), "EDIT big 1 merge 2 3", "EDIT big 2 split 5 44-45"])
+  expect ask_briefly(edit genome, "UNDO big 2") == "ERR too-many-exons"
+  expect ask_briefly(edit genome, "UNDO big 2-3")
+    .starts_with("r4 1 3 1:1-9:0 2:11-19:0 1002:21-29:0 4:")
 }
 
 test "an undo takes back the span that its revisions set" {
@@ -126,11 +112,11 @@ test "an undo takes back the span that its revisions set" {
 
 test "an undo of a span alone touches no exon, and counts as setting the span" {
   var genome = genome_after(abc_requests + ["EDIT abc 3 span {each("1-900", "1-1000")}"])
-  expect revise(edit genome, "EDIT abc 3 move 1 91-200").starts_with("r5 ")
+  expect ask_briefly(edit genome, "EDIT abc 3 move 1 91-200").starts_with("r5 ")
   expect ask(edit genome, "UNDO abc 4")
     == "OK abc 6 chr1 + 1-1000 151 620 1:91-200:0 2:301-310:2 4:341-400:0 3:501-650:0"
   expect ask(edit genome, "HISTORY abc 3") == "OK 3 4: 5:1 6:"
-  expect revise(edit genome, each("UNDO abc 4", "EDIT abc 5 span 1-800"))
+  expect ask_briefly(edit genome, each("UNDO abc 4", "EDIT abc 5 span 1-800"))
     == "ERR conflict the span was edited in revision 6"
 }
 
@@ -166,7 +152,7 @@ test "in a rejection, an exon that would come back goes by the id that it had" {
     "EDIT u 1 merge 2 3; move 2 301-400",
     "EDIT u 2 span 101-400",
   ])
-  expect revise(edit genome, "UNDO u 2") == "ERR outside exon 3 isn't within the gene"
+  expect ask_briefly(edit genome, "UNDO u 2") == "ERR outside exon 3 isn't within the gene"
   expect ask(edit genome, "UNDO u 2-3")
     == "OK u 4 chr1 + 101-600 151 180 1:101-200:0 2:301-400:0 4:501-600:0"
 }
@@ -177,12 +163,12 @@ test undo_first {
   "merge 2 3; merge 2 4; move 2 101-200 / span 1-400" => "ERR outside exon 4 isn't within the gene"
 }
 
-fn ask_abc(line: Str) -> Text {
+fn undo_abc(line: Str) -> Text {
   var genome = genome_after(abc_requests)
-  revise(edit genome, line)
+  ask_briefly(edit genome, line)
 }
 
-test ask_abc {
+test undo_abc {
   "UNDO abc 3-3"   => "r4 151 560 1:101-200:0 2:301-310:2 4:341-400:0 3:501-600:0"
   "UNDO abc 4"     => "ERR revision the latest is 3"
   "UNDO abc 3-4"   => "ERR revision the latest is 3"

@@ -11,12 +11,13 @@ fn big_exon(id: Int, extra_bases: Int) -> Text {
   "{far + 100 * id}-{far + 100 * id + 29 + extra_bases}"
 }
 
+fn big_exons() -> Text { List.filled_by(1000, at => big_exon(at + 1, 0)).join(" ") }
+
 // Creates a gene with the most exons, and sends it the longest edit and one a byte longer.
 fn try_largest_requests(port: net.Port) {
   var client = Client.new(port)
-  exons = List.filled_by(1000, at => big_exon(at + 1, 0)).join(" ")
   place = "chr1 + 1-1000000000000 {far + 100} {far + 100_029}"
-  check_start(client.ask("CREATE big {place} {exons}"), "OK big 1 ")
+  check_start(client.ask("CREATE big {place} {big_exons()}"), "OK big 1 ")
 
   steps = List.filled(8000, "stop 1").join(";")
   longest = "EDIT big 1 {steps};stop {far + 100_029}".pad_end(max_line_bytes - 1)
@@ -43,8 +44,7 @@ fn try_many_curators(port: net.Port) {
 // Each of these undos removes 999 exons and brings back as many, so they make the longest history.
 fn try_largest_history(port: net.Port) {
   var client = Client.new(port)
-  exons = List.filled_by(1000, at => big_exon(at + 1, 0)).join(" ")
-  first = client.ask("CREATE long chr2 + 1-1000000000000 {far + 100} {far + 102} {exons}")
+  first = client.ask("CREATE long chr2 + 1-1000000000000 {far + 100} {far + 102} {big_exons()}")
   merges = List.filled_by(999, at => "merge 1 {at + 2}").join(";")
   check_start(client.ask("EDIT long 1 {merges}"), "OK long 2 ")
   check_start(client.ask("UNDO long 2"), "OK long 3 ")
@@ -66,8 +66,7 @@ fn try_largest_history(port: net.Port) {
 // Sends the most span steps that fit in a line to a gene with the most exons, and undoes them.
 fn try_longest_span_edit(port: net.Port) {
   var client = Client.new(port)
-  exons = List.filled_by(1000, at => big_exon(at + 1, 0)).join(" ")
-  first = client.ask("CREATE wide chr2 + 1-1000000000000 {far + 100} {far + 102} {exons}")
+  first = client.ask("CREATE wide chr2 + 1-1000000000000 {far + 100} {far + 102} {big_exons()}")
   span = "{far + 100}-{far + 100_029}"
   narrowed = first.replace("wide 1 chr2 + 1-1000000000000", "wide 2 chr2 + {span}")
   check_start(client.ask("EDIT wide 1 {"span 1-1;".repeat(7277)}span {span}"), narrowed)
